@@ -1,0 +1,15 @@
+# Notes
+
+## Open questions about the spec
+- **What does a step cost?** The spec gives minutes "to cross each cell" and speaks of "the cost of that step". Here a step costs the minutes of the cell that it enters, so a depot's own cell is free.
+- **May a courier move diagonally?** Here they may not. A diagonal step wouldn't take whole minutes, and could slip between two cliffs that touch at a corner.
+- **Which band is the last?** The spec caps the band but gives no count. Here the dispatcher may give one, and it's 4 otherwise, which puts the lines at 20, 40 and 60 minutes for bands of 20.
+- **What if a depot is on water or a cliff?** It would have both time zero and no time, so it's refused.
+
+## Rules that must always hold
+1. A depot is zero minutes from itself.
+2. Every time that I'm given can be driven. It's the time of the cell before plus the cost of the step, so times never decrease along the way, and the way starts at the depot that's named.
+3. No depot can get there sooner than the time that I'm given.
+4. Water, cliffs and land that's cut off from every depot get no time, and are drawn as unreachable. All other land gets a time.
+5. A cell's band is its time divided by the band width, capped at the last band.
+6. The picture shows each cell in its band's color, with a contour line wherever two bands meet.
