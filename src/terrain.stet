@@ -1,0 +1,89 @@
+// The grid of terrain costs, and the file that it's read from.
+
+pub type Minutes = Int where it >= 0
+
+// Land holds the minutes that it takes to cross.
+pub type Ground = land(Minutes) | water | cliff
+
+// A cell is named by its index in `cells`, which go row by row from the top left.
+pub type Terrain {
+  pub readonly width: Size,
+  pub readonly height: Size,
+  pub readonly cells: List<Ground>,
+}
+  claim @width >= 1 and @height >= 1 and @cells.size == @width * @height
+
+pub type TerrainError =
+  | empty
+  | bad_cell(line: Int, column: Int)
+  | uneven_row(line: Int, found: Int, expected: Int)
+  | too_costly(line: Int)
+
+pub fn TerrainError.message(self) -> Text {
+  match self {
+    :empty => "the terrain has no cells"
+    :bad_cell(line, column) =>
+      "line {line}, cell {column}: expected whole minutes, ~ for water or ^ for a cliff"
+    :uneven_row(line, found, expected) =>
+      "line {line}: this row has {found.with_noun("cell", "cells")}, but the first has {expected}"
+    :too_costly(line) => "line {line}: the costs add up to more than {Int.max_value()} minutes"
+  }
+}
+
+// Reads a row from each line that isn't blank. There are no comments, since people write # for a
+// wall, and a row that began with one would vanish.
+pub fn parse(text: Str) -> Terrain {
+  var cells = List<Ground>(), width: Size = 0, height: Size = 0, total = 0
+  for index, row in text.lines() {
+    if row.is_blank() { continue }
+    line = index + 1
+    var found: Size = 0
+    for word in row.words() {
+      found += 1
+      ground = parse_ground(word, line, found)
+
+      // A quickest route crosses no cell twice, so if the total fits, every travel time does.
+      if ground is :land(cost) {
+        total = total.checked_add(cost) else fail TerrainError.too_costly(line)
+      }
+
+      cells.push(ground)
+    }
+
+    if height == 0 { width = found }
+    if found != width { fail TerrainError.uneven_row(line, found, width) }
+    height += 1
+  }
+
+  if cells.is_empty() { fail TerrainError.empty }
+  Terrain { width, height, cells }
+}
+
+fn parse_ground(word: Str, line: Int, column: Int) -> Ground {
+  if word == "~" { return :water }
+  if word == "^" { return :cliff }
+  if not word.bytes.all(byte => byte.is_digit()) { fail TerrainError.bad_cell(line, column) }
+  :land(word.to_int() else fail TerrainError.too_costly(line))
+}
+
+// The cell at a column and row that count from 0, or none if that's off the map.
+pub fn Terrain.cell_at(self, column: Int, row: Int) -> Size? {
+  if 0 <= column < @width and 0 <= row < @height { row * @width + column } else { none }
+}
+
+pub fn Terrain.column_of(self, cell: Size) -> Size { cell % @width }
+pub fn Terrain.row_of(self, cell: Size) -> Size { cell / @width }
+
+// The cells that share a side with this one.
+pub fn Terrain.neighbors(self, cell: Size) -> [Size?; 4] {
+  require cell < @cells.size
+
+  column = @column_of(cell)
+  row = @row_of(cell)
+  [
+    @cell_at(column, row - 1),
+    @cell_at(column - 1, row),
+    @cell_at(column + 1, row),
+    @cell_at(column, row + 1),
+  ]
+}
