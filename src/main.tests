@@ -1,0 +1,69 @@
+// These tests run the real main on a simulated machine.
+import server/scenarios { CommandResult, run_command, write_file }
+
+const grid = """
+  5 10 10 30 ~ 1
+  5  ^ 10 10 ~ ~
+  """
+
+const marks = """
+  depot 1 1 West
+  depot 4 2 East
+  address 2 1 Orchard
+  address 3 1 Hill farm
+  address 4 2 Next door
+  address 6 1 Island
+  address 5 2 Houseboat
+  """
+
+const served = """
+  Address    Depot      Minutes
+  Orchard    West            10
+  Hill farm  West            20
+  Next door  East             0
+  Island     -      unreachable
+  Houseboat  -      unreachable
+
+  """
+
+fn with_tool(scene: fn()) {
+  scenarios.run(main, autostart: false, files: [("grid", grid), ("marks", marks)], scene)
+}
+
+fn refusal(message: Str) -> CommandResult {
+  CommandResult { exit_code: 2, stderr: "isochrone: {message}\n" }
+}
+
+test "prints which depot serves each address" with scenarios {
+  with_tool(() => {
+    expect run_command("grid marks") == CommandResult { stdout: served }
+  })
+}
+
+test "reads files that were saved on Windows" with scenarios {
+  with_tool(() => {
+    write_file("grid", "\u{feff}" + grid.replace("\n", "\r\n"))
+    write_file("marks", "\u{feff}" + marks.replace("\n", "\r\n"))
+    expect run_command("grid marks") == CommandResult { stdout: served }
+  })
+}
+
+test "a name can't send control codes to the terminal" with scenarios {
+  with_tool(() => {
+    write_file("marks", "depot 1 1 A\u{1b}\naddress 1 1 B\u{7}")
+    expect run_command("grid marks").stdout
+      == "Address  Depot  Minutes\nB\u{fffd}       A\u{fffd}           0\n"
+  })
+}
+
+test "bad input is refused with its file and line" with scenarios {
+  with_tool(() => {
+    expect run_command("nothing marks") == refusal("nothing: no such file or folder")
+    write_file("bad", "1 2\n3")
+    expect run_command("bad marks")
+      == refusal("bad: line 2: this row has 1 cell, but the first has 2")
+    write_file("bad", "depot 7 1 Far")
+    expect run_command("grid bad")
+      == refusal("bad: line 1: the map only has columns 1 to 6 and rows 1 to 2")
+  })
+}
