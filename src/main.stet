@@ -1,18 +1,29 @@
 import cli
 import io
 import system
+import ./bands { Bands, Positive }
+import ./picture
 import ./places as place_lists
 import ./report
 import ./terrain as terrains
 import ./travel
 
-// Prints which depot serves each address.
+// Draws a map of travel times from the nearest depot, and prints which depot serves each address.
 data Options {
   terrain: cli.File,  // a row on each line: minutes to cross each cell, ~ for water, ^ for a cliff
-  places: cli.File,   // lines of "depot COLUMN ROW NAME" and "address COLUMN ROW NAME"
+  places: cli.File,  // lines of "depot COLUMN ROW NAME" and "address COLUMN ROW NAME"
+  out: cli.File,  // where to save the picture, as SVG
+  band_width: Positive = 20,  // the minutes in each band
+  bands: Positive = 4,  // how many bands there are. The last holds all later times
 }
 
-Options is cli.Cli { terrain as "TERRAIN", places as "PLACES" }
+Options is cli.Cli {
+  terrain as "TERRAIN",
+  places as "PLACES",
+  out as "-o --out FILE",
+  band_width as "-w --band-width MINUTES",
+  bands as "-n --bands COUNT"
+}
 
 // Each case holds the message for the user.
 type Failure = bad_input(Text) | lost_output(Text)
@@ -21,6 +32,20 @@ type Failure = bad_input(Text) | lost_output(Text)
 fn read_input(path: Path) -> Text {
   text = io.read_text(path) catch e { fail Failure.bad_input(e.unquoted()) }
   text.trim_prefix("\u{feff}")
+}
+
+fn save_picture(options: Options, svg: Str) {
+  out = options.out.path()
+  is_input = (io.is_same_file(out, options.terrain.path())
+      or io.is_same_file(out, options.places.path())) catch e {
+    fail Failure.lost_output(e.unquoted())
+  }
+
+  if is_input {
+    fail Failure.bad_input("{options.out}: the picture would overwrite an input")
+  }
+
+  io.save(out, svg) catch e { fail Failure.lost_output(e.unquoted()) }
 }
 
 fn run(options: Options) {
@@ -35,6 +60,8 @@ fn run(options: Options) {
   }
 
   arrivals = travel.arrivals(terrain, places.depots.map(depot => depot.cell))
+  bands = Bands { width: options.band_width, count: options.bands }
+  save_picture(options, picture.svg(terrain, arrivals, bands))
   io.with_stdout(add => add(report.address_table(places, arrivals))) catch e {
     fail Failure.lost_output(e.unquoted())
   }

@@ -1,5 +1,5 @@
 // These tests run the real main on a simulated machine.
-import server/scenarios { CommandResult, run_command, write_file }
+import server/scenarios { CommandResult, read_file, run_command, write_file }
 
 const grid = """
   5 10 10 30 ~ 1
@@ -36,7 +36,7 @@ fn refusal(message: Str) -> CommandResult {
 
 test "prints which depot serves each address" with scenarios {
   with_tool(() => {
-    expect run_command("grid marks") == CommandResult { stdout: served }
+    expect run_command("grid marks -o map.svg") == CommandResult { stdout: served }
   })
 }
 
@@ -44,26 +44,71 @@ test "reads files that were saved on Windows" with scenarios {
   with_tool(() => {
     write_file("grid", "\u{feff}" + grid.replace("\n", "\r\n"))
     write_file("marks", "\u{feff}" + marks.replace("\n", "\r\n"))
-    expect run_command("grid marks") == CommandResult { stdout: served }
+    expect run_command("grid marks -o map.svg") == CommandResult { stdout: served }
   })
 }
 
 test "a name can't send control codes to the terminal" with scenarios {
   with_tool(() => {
     write_file("marks", "depot 1 1 A\u{1b}\naddress 1 1 B\u{7}")
-    expect run_command("grid marks").stdout
+    expect run_command("grid marks -o map.svg").stdout
       == "Address  Depot  Minutes\nB\u{fffd}       A\u{fffd}           0\n"
   })
 }
 
 test "bad input is refused with its file and line" with scenarios {
   with_tool(() => {
-    expect run_command("nothing marks") == refusal("nothing: no such file or folder")
+    expect run_command("nothing marks -o map.svg") == refusal("nothing: no such file or folder")
     write_file("bad", "1 2\n3")
-    expect run_command("bad marks")
+    expect run_command("bad marks -o map.svg")
       == refusal("bad: line 2: this row has 1 cell, but the first has 2")
     write_file("bad", "depot 7 1 Far")
-    expect run_command("grid bad")
+    expect run_command("grid bad -o map.svg")
       == refusal("bad: line 1: the map only has columns 1 to 6 and rows 1 to 2")
+  })
+}
+
+// The number of shades in the picture that a run with these options saves.
+fn shade_count(options: Str) -> Int {
+  expect run_command("grid marks -o map.svg {options}") == CommandResult { stdout: served }
+  saved = read_file("map.svg") else panic("no picture was saved")
+  saved.count("<path fill")
+}
+
+test "the options set the bands" with scenarios {
+  // The times are 0, 5, 10, 20 and 30, and there are three unreachable shades.
+  with_tool(() => {
+    expect shade_count("") == 2 + 3
+    expect shade_count("--band-width 5") == 4 + 3
+    expect shade_count("-w 5 -n 9223372036854775807") == 5 + 3
+    expect shade_count("-w 9223372036854775807") == 1 + 3
+    expect shade_count("--bands 1") == 1 + 3
+  })
+}
+
+test "a refused run leaves the files alone" with scenarios {
+  with_tool(() => {
+    write_file("map.svg", "old")
+    for arguments in ["grid marks -w 0", "grid marks -n 0", "grid marks -w 1.5", "marks grid"] {
+      expect run_command("{arguments} -o map.svg").exit_code == 2
+    }
+
+    for input in ["grid", "./marks"] {
+      expect run_command("grid marks -o {input}")
+        == refusal("{input}: the picture would overwrite an input")
+    }
+
+    expect read_file("map.svg") == "old"
+      and read_file("grid") == grid
+      and read_file("marks") == marks
+  })
+}
+
+test "a picture that can't be saved is an error" with scenarios {
+  with_tool(() => {
+    expect run_command("grid marks -o nowhere/map.svg") == CommandResult {
+      exit_code: 3,
+      stderr: "isochrone: nowhere/map.svg: no such file or folder\n",
+    }
   })
 }

@@ -1,0 +1,56 @@
+// Draws the map as an SVG file.
+import markup
+import ./bands { Bands, Shade }
+import ./contour
+import ./outline
+import ./palette
+import ./terrain { Terrain }
+import ./travel { Arrival }
+
+// Lengths are in pixels.
+const margin = 24
+const usual_map_size = 1000
+const contour_width = 1.25
+
+pub fn svg(terrain: Terrain, arrivals: [Arrival?], bands: Bands) -> Text {
+  cell_size = cell_size_for(terrain)
+  rings = outline.trace(bands.shades(terrain, arrivals), terrain.width)
+  shades = rings.keys().sorted_by(drawing_order)
+  regions = shades.map(shade => region(shade, contour.path(rings[shade]), bands))
+
+  width = terrain.width * cell_size + 2 * margin
+  height = terrain.height * cell_size + 2 * margin
+  scale = F64(cell_size) / F64(contour.units_per_cell)
+  page: Html = """
+    <svg xmlns="http://www.w3.org/2000/svg" width="{width}" height="{height}" viewBox="0 0 {width} {height}">
+    <rect width="100%" height="100%" fill="white"/>
+    <g transform="translate({margin} {margin})">
+    <g transform="scale({scale.to_fixed(6)})" stroke-width="{(contour_width / scale).to_fixed(2)}" stroke-linejoin="round">
+    {regions}</g>
+    </g>
+    </svg>
+
+    """
+
+  page.xml()
+}
+
+// A large map outgrows the usual size, since contour lines would hide cells under 4 pixels wide.
+fn cell_size_for(terrain: Terrain) -> Int {
+  (usual_map_size / max(terrain.width, terrain.height)).clamp(4, 64)
+}
+
+// The unreachable shades come last, so that a shore isn't drawn as a contour line.
+fn drawing_order(shade: Shade) -> (Int, Int) {
+  match shade {
+    :band(index) => (0, index)
+    :cut_off => (1, 0)
+    :water => (2, 0)
+    :cliff => (3, 0)
+  }
+}
+
+fn region(shade: Shade, path: Str, bands: Bands) -> Html {
+  fill = palette.hex(palette.fill(shade, bands))
+  "<path fill=\"{fill}\" stroke=\"{palette.hex(palette.line(shade))}\" d=\"{path}\"/>\n"
+}
