@@ -19,3 +19,5 @@
 - Two depots may share a cell, and then the first serves it. Places may share a name.
 - An address may be on water or a cliff. It's reported as unreachable.
 - A terrain is refused if its costs add up to more than 2^63 - 1 minutes, so that no time can overflow.
+- The legend lists only the bands that are on the map. A band's color depends on its index and the number of bands, and not on the terrain.
+- A cell is drawn from 4 to 64 pixels wide, so a map of more than 250 cells a side makes a picture that scrolls.

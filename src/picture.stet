@@ -2,6 +2,7 @@
 import markup
 import ./bands { Bands, Shade }
 import ./contour
+import ./legend
 import ./outline
 import ./palette
 import ./terrain { Terrain }
@@ -9,6 +10,8 @@ import ./travel { Arrival }
 
 // Lengths are in pixels.
 const margin = 24
+const title_height = 36
+const min_content_width = 640
 const usual_map_size = 1000
 const contour_width = 1.25
 
@@ -18,13 +21,21 @@ pub fn svg(terrain: Terrain, arrivals: [Arrival?], bands: Bands) -> Text {
   shades = rings.keys().sorted_by(drawing_order)
   regions = shades.map(shade => region(shade, contour.path(rings[shade]), bands))
 
-  width = terrain.width * cell_size + 2 * margin
-  height = terrain.height * cell_size + 2 * margin
+  // The legend is above the map, so that it's in view however tall the map is.
+  content_width = max(terrain.width * cell_size, min_content_width)
+  key = legend.draw(shades, bands, content_width)
+  map_top = margin + title_height + key.height + margin / 2
+
+  width = content_width + 2 * margin
+  height = map_top + terrain.height * cell_size + margin
   scale = F64(cell_size) / F64(contour.units_per_cell)
   page: Html = """
-    <svg xmlns="http://www.w3.org/2000/svg" width="{width}" height="{height}" viewBox="0 0 {width} {height}">
+    <svg xmlns="http://www.w3.org/2000/svg" width="{width}" height="{height}" viewBox="0 0 {width} {height}" font-family="sans-serif" font-size="14">
     <rect width="100%" height="100%" fill="white"/>
-    <g transform="translate({margin} {margin})">
+    <text x="{margin}" y="{margin + 18}" font-size="22" font-weight="bold">Travel time from the nearest depot</text>
+    <g transform="translate({margin} {margin + title_height})">
+    {key.markup}</g>
+    <g transform="translate({margin} {map_top})">
     <g transform="scale({scale.to_fixed(6)})" stroke-width="{(contour_width / scale).to_fixed(2)}" stroke-linejoin="round">
     {regions}</g>
     </g>

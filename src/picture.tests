@@ -52,3 +52,11 @@ test "bands are outlined by a contour line, and water by a shore on top of it" {
   expect regions.map(element => "{attribute(element, "fill")} {attribute(element, "stroke")}")
     == ["#fff3b8 #4a1c38", "#fdbb63 #4a1c38", "#a5d2ea #35749a"]
 }
+
+test "the legend lists just the shades that are on the map" {
+  terrain = terrains.parse("1 ^ 1 45")
+  picture = svg(terrain, travel.arrivals(terrain, [2]), Bands { width: 20, count: 4 })
+  texts = picture.lines().filter(element => element.starts_with("<text"))
+  expect texts[1..].map(element => "{(element.cut('>').1 else "").trim_suffix("</text>")}")
+    == ["0–19 min", "40–59 min", "Unreachable: cut off", "Unreachable: cliff"]
+}
