@@ -61,7 +61,7 @@ fn run(options: Options) {
 
   arrivals = travel.arrivals(terrain, places.depots.map(depot => depot.cell))
   bands = Bands { width: options.band_width, count: options.bands }
-  save_picture(options, picture.svg(terrain, arrivals, bands))
+  save_picture(options, picture.svg(terrain, places, arrivals, bands))
   io.with_stdout(add => add(report.address_table(places, arrivals))) catch e {
     fail Failure.lost_output(e.unquoted())
   }

@@ -3,8 +3,10 @@ import markup
 import ./bands { Bands, Shade }
 import ./contour
 import ./legend
+import ./markers
 import ./outline
 import ./palette
+import ./places { Places }
 import ./terrain { Terrain }
 import ./travel { Arrival }
 
@@ -15,7 +17,7 @@ const min_content_width = 640
 const usual_map_size = 1000
 const contour_width = 1.25
 
-pub fn svg(terrain: Terrain, arrivals: [Arrival?], bands: Bands) -> Text {
+pub fn svg(terrain: Terrain, places: Places, arrivals: [Arrival?], bands: Bands) -> Text {
   cell_size = cell_size_for(terrain)
   rings = outline.trace(bands.shades(terrain, arrivals), terrain.width)
   shades = rings.keys().sorted_by(drawing_order)
@@ -25,6 +27,8 @@ pub fn svg(terrain: Terrain, arrivals: [Arrival?], bands: Bands) -> Text {
   content_width = max(terrain.width * cell_size, min_content_width)
   key = legend.draw(shades, bands, content_width)
   map_top = margin + title_height + key.height + margin / 2
+  marks =
+    markers.draw(terrain, places, arrivals, markers.Layout { cell_size, width: content_width })
 
   width = content_width + 2 * margin
   height = map_top + terrain.height * cell_size + margin
@@ -38,7 +42,7 @@ pub fn svg(terrain: Terrain, arrivals: [Arrival?], bands: Bands) -> Text {
     <g transform="translate({margin} {map_top})">
     <g transform="scale({scale.to_fixed(6)})" stroke-width="{(contour_width / scale).to_fixed(2)}" stroke-linejoin="round">
     {regions}</g>
-    </g>
+    {marks}</g>
     </svg>
 
     """

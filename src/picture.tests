@@ -5,6 +5,8 @@ import ./travel
 
 type Few = Int where 1 <= it <= 5
 
+const unmarked = Places { depots: [], addresses: [] }
+
 fn attribute(element: Str, name: Str) -> Str {
   (_, some(rest)) = element.cut_text(" {name}=\"") else panic("no such attribute")
   rest.cut('"').0
@@ -31,7 +33,7 @@ test "each cell is drawn in the band of the model's time, or as unreachable" (
 ) {
   terrain = terrains.parse(sample.terrain_text())
   bands = Bands { width, count }
-  picture = svg(terrain, travel.arrivals(terrain, sample.depots()), bands)
+  picture = svg(terrain, unmarked, travel.arrivals(terrain, sample.depots()), bands)
   for cell, nearest in sample.nearest() {
     expected: Shade = match (nearest, sample.tile(cell)) {
       (some((minutes, _)), _) => :band(min(minutes / width, count - 1))
@@ -47,7 +49,7 @@ test "each cell is drawn in the band of the model's time, or as unreachable" (
 
 test "bands are outlined by a contour line, and water by a shore on top of it" {
   terrain = terrains.parse("~ 1 20")
-  picture = svg(terrain, travel.arrivals(terrain, [1]), Bands { width: 20, count: 4 })
+  picture = svg(terrain, unmarked, travel.arrivals(terrain, [1]), Bands { width: 20, count: 4 })
   regions = picture.lines().filter(element => element.starts_with("<path fill"))
   expect regions.map(element => "{attribute(element, "fill")} {attribute(element, "stroke")}")
     == ["#fff3b8 #4a1c38", "#fdbb63 #4a1c38", "#a5d2ea #35749a"]
@@ -55,7 +57,7 @@ test "bands are outlined by a contour line, and water by a shore on top of it" {
 
 test "the legend lists just the shades that are on the map" {
   terrain = terrains.parse("1 ^ 1 45")
-  picture = svg(terrain, travel.arrivals(terrain, [2]), Bands { width: 20, count: 4 })
+  picture = svg(terrain, unmarked, travel.arrivals(terrain, [2]), Bands { width: 20, count: 4 })
   texts = picture.lines().filter(element => element.starts_with("<text"))
   expect texts[1..].map(element => "{(element.cut('>').1 else "").trim_suffix("</text>")}")
     == ["0–19 min", "40–59 min", "Unreachable: cut off", "Unreachable: cliff"]

@@ -1,0 +1,28 @@
+import ./places as place_lists
+import ./terrain as terrains
+import ./travel
+
+fn drawn(marks: Str) -> Text {
+  terrain = terrains.parse("1 9 1 ~\n1 1 1 ~")
+  places = place_lists.parse(marks, terrain)
+  arrivals = travel.arrivals(terrain, places.depots.map(depot => depot.cell))
+  draw(terrain, places, arrivals, Layout { cell_size: 10, width: 40 }).xml()
+}
+
+test "places are marked on their cells, with their names and times" {
+  markup = drawn("depot 1 1 Yard\naddress 3 2 Farm\naddress 4 1 Boat")
+  expect markup.contains(`<rect x="-1" y="-1" width="12" height="12"`)
+  expect markup.contains(`<circle cx="25" cy="15"`) and markup.contains(`<circle cx="35" cy="5"`)
+  expect markup.contains(`<text x="15" y="9" text-anchor="start" font-weight="bold">Yard<`)
+  expect markup.contains(`<text x="15" y="19" text-anchor="end" font-weight="normal">Farm, 3 min<`)
+  expect markup.contains(">Boat, unreachable<")
+}
+
+test "a route leads to the depot, or to the route that it joins" {
+  markup = drawn("depot 1 1 Yard\naddress 2 2 A\naddress 3 1 B\naddress 1 2 C\naddress 4 1 D")
+  expect markup.contains(`d="M15 15L5 15L5 5M25 5L25 15L15 15"`)
+}
+
+test "a name can't add markup or break the file" {
+  expect drawn("depot 1 1 <b>A&B\u{1}").contains(">&lt;b&gt;A&amp;B\u{fffd}<")
+}
