@@ -21,3 +21,4 @@
 - A terrain is refused if its costs add up to more than 2^63 - 1 minutes, so that no time can overflow.
 - The legend lists only the bands that are on the map. A band's color depends on its index and the number of bands, and not on the terrain.
 - A cell is drawn from 4 to 64 pixels wide, so a map of more than 250 cells a side makes a picture that scrolls.
+- A place's label is left off the picture if there's no free room beside it. Its marker still has a tooltip, and an address is always in the table.

@@ -1,5 +1,6 @@
 // Draws the depots, the addresses and the routes between them, on top of the map.
 import markup
+import ./labels { Board, Spot }
 import ./places { Place, Places }
 import ./terrain { Terrain }
 import ./travel { Arrival }
@@ -8,25 +9,30 @@ import ./travel { Arrival }
 pub data Layout { cell_size: Int, width: Int }
 
 pub fn draw(terrain: Terrain, places: Places, arrivals: [Arrival?], layout: Layout) -> Html {
-  var symbols = List<Html>(), labels = List<Html>()
-  for address in places.addresses {
-    (x, y) = layout.center(terrain, address.cell)
-    time = if arrivals[address.cell] is some(arrival) {
-      "{arrival.minutes} min"
-    } else {
-      "unreachable"
-    }
-
-    symbols.push("<circle cx=\"{x}\" cy=\"{y}\" r=\"4\" fill=\"white\" stroke=\"black\"/>\n")
-    labels.push(layout.label("{address.name}, {time}", x, y, "normal"))
+  var board = Board.new(layout.width), symbols = List<Html>(), texts = List<Html>()
+  for place in places.depots + places.addresses {
+    (x, y) = layout.center(terrain, place.cell)
+    board.add_marker(x, y)
   }
 
+  // Depots get the first choice of room. Every marker has a tooltip, in case its label finds none.
   for depot in places.depots {
     (x, y) = layout.center(terrain, depot.cell)
+    tooltip: Html = "<title>{depot.name}</title>"
     symbols.push(
-      "<rect x=\"{x - 6}\" y=\"{y - 6}\" width=\"12\" height=\"12\" stroke=\"white\"/>\n"
+      "<rect x=\"{x - 6}\" y=\"{y - 6}\" width=\"12\" height=\"12\" stroke=\"white\">{tooltip}</rect>\n"
     )
-    labels.push(layout.label(depot.name, x, y, "bold"))
+    if board.place(depot.name, x, y) is some(spot) { texts.push(label(depot.name, spot, "bold")) }
+  }
+
+  for address in places.addresses {
+    (x, y) = layout.center(terrain, address.cell)
+    words = caption(address, arrivals[address.cell])
+    tooltip: Html = "<title>{words}</title>"
+    symbols.push(
+      "<circle cx=\"{x}\" cy=\"{y}\" r=\"4\" fill=\"white\" stroke=\"black\">{tooltip}</circle>\n"
+    )
+    if board.place(words, x, y) is some(spot) { texts.push(label(words, spot, "normal")) }
   }
 
   """
@@ -34,7 +40,7 @@ pub fn draw(terrain: Terrain, places: Places, arrivals: [Arrival?], layout: Layo
     <g stroke-width="1.5">
     {symbols}</g>
     <g font-size="13" stroke="white" stroke-opacity="0.85" stroke-width="3" stroke-linejoin="round" paint-order="stroke">
-    {labels}</g>
+    {texts}</g>
 
     """
 }
@@ -61,13 +67,18 @@ fn routes(terrain: Terrain, addresses: [Place], arrivals: [Arrival?], layout: La
   path
 }
 
-fn Layout.center(self, terrain: Terrain, cell: Size) -> (F64, F64) {
-  size = F64(@cell_size)
-  ((F64(terrain.column_of(cell)) + 0.5) * size, (F64(terrain.row_of(cell)) + 0.5) * size)
+fn Layout.center(self, terrain: Terrain, cell: Size) -> (Int, Int) {
+  half = @cell_size / 2
+  (terrain.column_of(cell) * @cell_size + half, terrain.row_of(cell) * @cell_size + half)
 }
 
-// A label goes on the side of its marker that has more room.
-fn Layout.label(self, words: Str, x: F64, y: F64, weight: Str) -> Html {
-  (anchor, nudge) = if x < F64(@width) / 2 { ("start", 10.0) } else { ("end", -10.0) }
-  "<text x=\"{x + nudge}\" y=\"{y + 4}\" text-anchor=\"{anchor}\" font-weight=\"{weight}\">{words}</text>\n"
+fn caption(address: Place, arrival: Arrival?) -> Text {
+  match arrival {
+    some(reached) => "{address.name}, {reached.minutes} min"
+    none => "{address.name}, unreachable"
+  }
+}
+
+fn label(words: Str, spot: Spot, weight: Str) -> Html {
+  "<text x=\"{spot.x}\" y=\"{spot.y + 4}\" text-anchor=\"{spot.anchor.name}\" font-weight=\"{weight}\">{words}</text>\n"
 }

@@ -6,16 +6,24 @@ fn drawn(marks: Str) -> Text {
   terrain = terrains.parse("1 9 1 ~\n1 1 1 ~")
   places = place_lists.parse(marks, terrain)
   arrivals = travel.arrivals(terrain, places.depots.map(depot => depot.cell))
-  draw(terrain, places, arrivals, Layout { cell_size: 10, width: 40 }).xml()
+  draw(terrain, places, arrivals, Layout { cell_size: 10, width: 400 }).xml()
 }
 
 test "places are marked on their cells, with their names and times" {
   markup = drawn("depot 1 1 Yard\naddress 3 2 Farm\naddress 4 1 Boat")
   expect markup.contains(`<rect x="-1" y="-1" width="12" height="12"`)
   expect markup.contains(`<circle cx="25" cy="15"`) and markup.contains(`<circle cx="35" cy="5"`)
-  expect markup.contains(`<text x="15" y="9" text-anchor="start" font-weight="bold">Yard<`)
-  expect markup.contains(`<text x="15" y="19" text-anchor="end" font-weight="normal">Farm, 3 min<`)
-  expect markup.contains(">Boat, unreachable<")
+  expect markup.contains(`<text x="15" y="-7" text-anchor="start" font-weight="bold">Yard<`)
+  expect markup.contains(
+    `<text x="35" y="35" text-anchor="start" font-weight="normal">Farm, 3 min<`
+  )
+  expect markup.contains(">Boat, unreachable</text>")
+}
+
+test "a place in a crowd keeps its marker and tooltip" {
+  markup = drawn("depot 1 1 Yard" + "\naddress 1 1 Flat".repeat(9))
+  expect markup.count("<title>Flat, 0 min</title></circle>") == 9
+  expect markup.count("Flat, 0 min</text>") == 2 and markup.contains(">Yard</text>")
 }
 
 test "a route leads to the depot, or to the route that it joins" {
