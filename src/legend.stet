@@ -12,13 +12,15 @@ const gap = 18
 
 pub data Legend { markup: Html, height: Int }
 
-// Lists the shades in order, in as many rows of this width as they need.
+// Lists the shades in order, in as many rows of this width as they need. The unreachable ones
+// begin a new row.
 pub fn draw(shades: [Shade], bands: Bands, width: Int) -> Legend {
   var entries = List<Html>(), x = 0, y = 0
-  for shade in shades {
+  for at, shade in shades {
     words = label(shade, bands)
     entry_width = label_indent + words.char_count() * character_width
-    if x > 0 and x + entry_width > width {
+    ends_bands = at > 0 and shades[at - 1] is :band(_) and shade is not :band(_)
+    if ends_bands or (x > 0 and x + entry_width > width) {
       x = 0
       y += row_height
     }

@@ -1,7 +1,7 @@
 const usual = Bands { width: 20, count: 4 }
 
-test "each color is beside its label, and a full row wraps" {
-  legend = draw([:band(1), :band(3), :water], usual, 300)
+test "each color is beside its label, and the unreachable have their own row" {
+  legend = draw([:band(1), :band(3), :water], usual, 1000)
   expect legend.height == 2 * row_height
   expect legend.markup.text() == """
     <rect x="0" y="0" width="18" height="18" rx="3" fill="#fdbb63" stroke="#4a1c38"/>
@@ -13,3 +13,6 @@ test "each color is beside its label, and a full row wraps" {
 
     """
 }
+
+expect draw([:band(0), :band(1), :band(2)], usual, 300).height == 2 * row_height
+expect draw([:band(0), :band(1), :band(2)], usual, 330).height == row_height
