@@ -69,7 +69,9 @@ fn parse_ground(word: Str, line: Int, column: Int) -> Ground {
 // The cell at a column and row that count from 0, or none if that's off the map.
 pub fn Terrain.cell_at(self, column: Int, row: Int) -> Size? {
   claim (result is not none) == (0 <= column < @width and 0 <= row < @height)
-  claim if result is some(cell) { cell < @cells.size and cell % @width == column and cell / @width == row }
+  claim if result is some(cell) {
+    cell < @cells.size and cell % @width == column and cell / @width == row
+  }
 
   if 0 <= column < @width and 0 <= row < @height { row * @width + column } else { none }
 }
@@ -91,16 +93,25 @@ pub spec fn Terrain.are_adjacent(self, a: Int, b: Int) -> Bool {
   opaque
   across = a % @width - b % @width
   down = a / @width - b / @width
-  0 <= a < @cells.size and 0 <= b < @cells.size
-    and ((across == 0 and (down == 1 or down == -1)) or (down == 0 and (across == 1 or across == -1)))
+  0 <= a < @cells.size
+    and 0 <= b < @cells.size
+    and ((across == 0 and (down == 1 or down == -1))
+      or (down == 0 and (across == 1 or across == -1)))
 }
 
 // The cells that share a side with this one.
 pub fn Terrain.neighbors(self, cell: Size) -> [Size?; 4] {
   require cell < @cells.size
 
-  claim every side in 0..4 { if result[side] is some(other) { other < @cells.size and @are_adjacent(cell, other) } }
-  claim every other: Size { if @are_adjacent(cell, other) { result[0] == other or result[1] == other or result[2] == other or result[3] == other } }
+  claim every side in 0..4 {
+    if result[side] is some(other) { other < @cells.size and @are_adjacent(cell, other) }
+  }
+
+  claim every other: Size {
+    if @are_adjacent(cell, other) {
+      result[0] == other or result[1] == other or result[2] == other or result[3] == other
+    }
+  }
 
   column = @column_of(cell)
   row = @row_of(cell)
