@@ -1,4 +1,6 @@
 // Travel times from the nearest depot, by Dijkstra's algorithm.
+part proofs/travel
+
 import ./terrain { Minutes, Terrain }
 
 // The quickest way to a cell. `depot` is a position in the list of depots, and `previous` is the
@@ -19,6 +21,19 @@ pub fn arrivals(terrain: Terrain, depots: [Size]) -> List<Arrival?> {
   claim result.size == terrain.cells.size
   claim every cell in depots { is_start(result[cell]) }
   claim is_chained(terrain, depots, result)
+  claim terminates
+
+  // Nobody is promised a time that can't be driven.
+  claim every cell in 0..result.size { can_be_driven(terrain, depots, result, cell) } by {
+    every_time_has_a_route(terrain, depots, result, cell)
+  }
+
+  // No depot can get anywhere sooner, or reach a cell that's called unreachable.
+  claim every route: List<Size> {
+    if is_route(terrain, route) and depots.has(route[0]) { is_no_quicker(terrain, result, route) }
+  } by {
+    no_route_is_quicker(terrain, depots, result, route)
+  }
 
   var found: List<Arrival?> = List.filled(terrain.cells.size, none), frontier = Heap<Visit>()
   for depot, cell in depots {
@@ -26,6 +41,10 @@ pub fn arrivals(terrain: Terrain, depots: [Size]) -> List<Arrival?> {
     invariant every other in 0..found.size { found[other] is none or is_start(found[other]) }
     invariant every earlier in 0..depot { is_start(found[depots[earlier]]) }
     invariant every queued in frontier.items() { is_recorded(queued, found) }
+    invariant is_heap(frontier.items(), is_sooner)
+    invariant every other in 0..found.size {
+      found[other] is none or is_queued(other, frontier.items())
+    }
 
     if found[cell] is not none { continue }
     found[cell] = Arrival { minutes: 0, depot, previous: none, route: proof_only([cell]) }
@@ -38,12 +57,35 @@ pub fn arrivals(terrain: Terrain, depots: [Size]) -> List<Arrival?> {
     invariant found.size == terrain.cells.size and is_chained(terrain, depots, found)
     invariant every start in depots { is_start(found[start]) }
     invariant every queued in frontier.items() { is_recorded(queued, found) }
+    invariant is_heap(frontier.items(), is_sooner)
+    invariant every other in 0..found.size {
+      has_no_shortcut_from(terrain, found, other) or is_queued(other, frontier.items())
+    }
 
-    for neighbor in terrain.neighbors(visit.cell) {
+    invariant every queued in frontier.items() { were_entered_by(terrain, found, queued.minutes) }
+    decreases found.count(arrival => arrival is none) + frontier.size
+
+    neighbors = terrain.neighbors(visit.cell)
+    spec work_left = found.count(arrival => arrival is none) + frontier.size
+    for side, neighbor in neighbors {
       invariant found.size == terrain.cells.size and is_chained(terrain, depots, found)
       invariant every start in depots { is_start(found[start]) }
       invariant every queued in frontier.items() { is_recorded(queued, found) }
       invariant is_recorded(visit, found)
+      invariant is_heap(frontier.items(), is_sooner)
+      invariant every other in 0..found.size {
+        other == visit.cell
+          or has_no_shortcut_from(terrain, found, other)
+          or is_queued(other, frontier.items())
+      }
+
+      invariant were_entered_by(terrain, found, visit.minutes)
+      invariant every queued in frontier.items() { visit.minutes <= queued.minutes }
+      invariant every tried in 0..side {
+        if neighbors[tried] is some(other) and terrain.is_land(other) { found[other] is not none }
+      }
+
+      invariant found.count(arrival => arrival is none) + frontier.size == work_left
 
       cell = neighbor else continue
       :land(cost) = terrain.cells[cell] else continue
@@ -71,33 +113,6 @@ fn is_sooner(a: Visit, b: Visit) -> Bool {
   a.minutes < b.minutes or (a.minutes == b.minutes and a.depot < b.depot)
 }
 
-// Every time can be driven: the chain of predecessors is a route from the depot that's named, and
-// it takes exactly that long. Times never decrease along it.
-pub proof fn every_time_has_a_route(
-  terrain: Terrain,
-  depots: [Size],
-  found: [Arrival?],
-  cell: Size,
-) {
-  require is_chained(terrain, depots, found), cell < found.size
-  decreases route_to(found, cell).size
-
-  claim if found[cell] is some(arrival) {
-    is_route(terrain, arrival.route)
-      and arrival.route[0] == depots[arrival.depot]
-      and arrival.route[arrival.route.size - 1] == cell
-      and route_minutes(terrain, arrival.route) == arrival.minutes
-  }
-
-  claim if found[cell] is some(arrival) and arrival.previous is some(previous) {
-    found[previous] is some(before) and before.minutes <= arrival.minutes
-  }
-
-  if found[cell]?.previous is some(previous) {
-    every_time_has_a_route(terrain, depots, found, previous)
-  }
-}
-
 // A route goes over land, from each cell to one beside it.
 pub spec fn is_route(terrain: Terrain, route: [Size]) -> Bool {
   route.size >= 1
@@ -123,6 +138,7 @@ pub spec fn is_chained(terrain: Terrain, depots: [Size], found: [Arrival?]) -> B
           and found[previous] is some(before)
           and terrain.are_adjacent(previous, cell)
           and arrival.minutes == before.minutes + terrain.cost(cell)
+          and arrival.minutes >= before.minutes
           and arrival.depot == before.depot
           and arrival.route == before.route + [cell]
       }
@@ -130,13 +146,24 @@ pub spec fn is_chained(terrain: Terrain, depots: [Size], found: [Arrival?]) -> B
   }
 }
 
-spec fn route_to(found: [Arrival?], cell: Int) -> [Size] {
-  if 0 <= cell < found.size and found[cell] is some(arrival) { arrival.route } else { [] }
+// If the cell has a time, its chain is a route that starts at the depot that's named, and takes
+// exactly that long.
+pub spec fn can_be_driven(terrain: Terrain, depots: [Size], found: [Arrival?], cell: Int) -> Bool {
+  if 0 <= cell < found.size and found[cell] is some(arrival) {
+    is_route(terrain, arrival.route)
+      and arrival.depot < depots.size
+      and arrival.route[0] == depots[arrival.depot]
+      and arrival.route[arrival.route.size - 1] == cell
+      and route_minutes(terrain, arrival.route) == arrival.minutes
+  } else {
+    true
+  }
 }
 
-spec fn is_recorded(visit: Visit, found: [Arrival?]) -> Bool {
-  visit.cell < found.size
-    and found[visit.cell] is some(arrival)
-    and arrival.minutes == visit.minutes
-    and arrival.depot == visit.depot
+// The cell where the route ends has a time, and the route doesn't beat it.
+pub spec fn is_no_quicker(terrain: Terrain, found: [Arrival?], route: [Size]) -> Bool {
+  route.last() is some(end)
+    and end < found.size
+    and found[end] is some(arrival)
+    and arrival.minutes <= route_minutes(terrain, route)
 }
