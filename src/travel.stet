@@ -37,10 +37,8 @@ pub fn arrivals(terrain: Terrain, depots: [Size]) -> List<Arrival?> {
 
   var found: List<Arrival?> = List.filled(terrain.cells.size, none), frontier = Heap<Visit>()
   for depot, cell in depots {
-    invariant found.size == terrain.cells.size and is_chained(terrain, depots, found)
     invariant every other in 0..found.size { found[other] is none or is_start(found[other]) }
     invariant every earlier in 0..depot { is_start(found[depots[earlier]]) }
-    invariant every queued in frontier.items() { is_recorded(queued, found) }
     invariant is_heap(frontier.items(), is_sooner)
     invariant every other in 0..found.size {
       found[other] is none or is_queued(other, frontier.items())
@@ -55,13 +53,15 @@ pub fn arrivals(terrain: Terrain, depots: [Size]) -> List<Arrival?> {
   // a cell is the quickest, and no arrival is ever revised.
   while frontier.pop(is_sooner) is some(visit) {
     invariant found.size == terrain.cells.size and is_chained(terrain, depots, found)
-    invariant every start in depots { is_start(found[start]) }
     invariant every queued in frontier.items() { is_recorded(queued, found) }
     invariant is_heap(frontier.items(), is_sooner)
+
+    // Any shortcut that's left starts at a cell that's still to be visited.
     invariant every other in 0..found.size {
       has_no_shortcut_from(terrain, found, other) or is_queued(other, frontier.items())
     }
 
+    // No visit that's still to come can improve on a time that has been given.
     invariant every queued in frontier.items() { were_entered_by(terrain, found, queued.minutes) }
     decreases found.count(arrival => arrival is none) + frontier.size
 
@@ -69,10 +69,8 @@ pub fn arrivals(terrain: Terrain, depots: [Size]) -> List<Arrival?> {
     spec work_left = found.count(arrival => arrival is none) + frontier.size
     for side, neighbor in neighbors {
       invariant found.size == terrain.cells.size and is_chained(terrain, depots, found)
-      invariant every start in depots { is_start(found[start]) }
       invariant every queued in frontier.items() { is_recorded(queued, found) }
       invariant is_recorded(visit, found)
-      invariant is_heap(frontier.items(), is_sooner)
       invariant every other in 0..found.size {
         other == visit.cell
           or has_no_shortcut_from(terrain, found, other)
