@@ -1,5 +1,6 @@
 // These tests run the real main on a simulated machine.
 import server/scenarios { CommandResult, read_file, run_command, write_file }
+import ./samples { Sample }
 
 const grid = """
   5 10 10 30 ~ 1
@@ -110,5 +111,28 @@ test "a picture that can't be saved is an error" with scenarios {
       exit_code: 3,
       stderr: "isochrone: nowhere/map.svg: no such file or folder\n",
     }
+  })
+}
+
+test "the table matches the model at every cell" (sample: Sample) with scenarios {
+  var listed = "", expected: List<Text> = ["Address Depot Minutes"]
+  for depot, cell in sample.depots() {
+    listed.add("depot {cell % sample.width + 1} {cell / sample.width + 1} D{depot}\n")
+  }
+
+  for cell, nearest in sample.nearest() {
+    listed.add("address {cell % sample.width + 1} {cell / sample.width + 1} A{cell}\n")
+    expected.push(match nearest {
+      some((minutes, depot)) => "A{cell} D{depot} {minutes}"
+      none => "A{cell} - unreachable"
+    })
+  }
+
+  with_tool(() => {
+    write_file("grid", sample.terrain_text())
+    write_file("marks", listed)
+    outcome = run_command("grid marks -o map.svg")
+    expect outcome.exit_code == 0
+    expect outcome.stdout.lines().map(line => line.words().list().join(" ")) == expected
   })
 }

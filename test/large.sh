@@ -1,0 +1,42 @@
+#!/bin/sh
+# Runs the built program, $PROGRAM, on two maps of a million cells whose answers are known.
+set -eu
+
+# Prints a map of 1,000 by 1,000 cells. The argument is an awk expression for the cell at x and y.
+grid() {
+  awk "BEGIN {
+    for (y = 1; y <= 1000; y++) { for (x = 1; x <= 1000; x++) printf \"%s \", ($1); print \"\" }
+  }"
+}
+
+expect_row() {
+  tr -s ' ' < table | grep -qxF -- "$1" || { echo "expected '$1' in:"; head table; exit 1; }
+}
+
+expect_shades() {
+  found=$(grep -c '^<path fill' map.svg)
+  [ "$found" = "$1" ] || { echo "expected $1 shades, but got $found"; exit 1; }
+  [ "$(tail -n 1 map.svg)" = '</svg>' ] || { echo 'the picture is cut short'; exit 1; }
+}
+
+# An open plain, with depots in two corners.
+grid 2 > plain
+printf '%s\n' 'depot 1 1 West' 'depot 1000 1000 East' 'address 1000 1 Tie' 'address 900 800 Farm' > places
+"$PROGRAM" plain places -o map.svg -w 100 -n 50 > table
+expect_row 'Tie West 1998'
+expect_row 'Farm East 600'
+expect_shades 20
+
+# One road that winds between cliffs for half a million cells, with 10,000 addresses along it.
+grid 'y % 2 == 1 || (y % 4 == 2 && x == 1000) || (y % 4 == 0 && x == 1) ? 1 : "^"' > winding
+{
+  echo 'depot 1 1 Start'
+  echo 'address 1 1000 End'
+  echo 'address 2 1000 Ledge'
+  awk 'BEGIN { for (n = 0; n < 10000; n++) print "address", n % 997 + 1, n % 500 * 2 + 1, "No", n }'
+} > places
+"$PROGRAM" winding places -o map.svg -w 100000 > table
+expect_row 'End Start 500499'
+expect_row 'Ledge - unreachable'
+expect_shades 5
+[ "$(wc -l < table)" -eq 10003 ]
