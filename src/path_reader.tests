@@ -1,25 +1,28 @@
 // Reads SVG path data back as a viewer would, for tests of what's drawn.
 
-pub data Segment { from: (F64, F64), to: (F64, F64) }
+pub type Point = (F64, F64)
+pub data Segment { from: Point, to: Point }
 
 // Understands M, L, Q and Z. A curve becomes four straight pieces.
 pub fn segments(path: Str) -> List<Segment> {
   var segments = List<Segment>()
-  for ring in path.split('Z') {
-    if ring.is_empty() { continue }
-    points = ring_points(ring)
-    for at, from in points {
-      to = points[(at + 1) % points.size]
-      if from != to { segments.push(Segment { from, to }) }
+  for stretch in path.split('M') {
+    if stretch.is_empty() { continue }
+    var points = points_along("M{stretch.trim_suffix("Z")}")
+    if stretch.ends_with("Z") { points.push(points[0]) }
+    for at in 1..points.size {
+      if points[at - 1] != points[at] {
+        segments.push(Segment { from: points[at - 1], to: points[at] })
+      }
     }
   }
 
   segments
 }
 
-fn ring_points(ring: Str) -> List<(F64, F64)> {
-  var points = List<(F64, F64)>()
-  commands = ring.replace("L", ",L").replace("Q", ",Q")
+fn points_along(stretch: Str) -> List<Point> {
+  var points = List<Point>()
+  commands = stretch.replace("L", ",L").replace("Q", ",Q")
   for command in commands.split(',') {
     numbers = command[1..].words().map(word => word.to_float() else panic("not a number"))
     if command.starts_with("Q") {
@@ -52,4 +55,16 @@ pub fn covers(segments: [Segment], x: F64, y: F64) -> Bool {
   }
 
   winding != 0
+}
+
+pub fn distance(a: Point, b: Point) -> F64 { ((a.0 - b.0).powi(2) + (a.1 - b.1).powi(2)).sqrt() }
+
+// A fraction of 0 is the segment's start, and 1 is its end.
+fn Segment.at(self, fraction: F64) -> Point {
+  (@from.0 + fraction * (@to.0 - @from.0), @from.1 + fraction * (@to.1 - @from.1))
+}
+
+pub fn Segment.distance_to(self, point: Point) -> F64 {
+  along = (point.0 - @from.0) * (@to.0 - @from.0) + (point.1 - @from.1) * (@to.1 - @from.1)
+  distance(point, @at((along / distance(@from, @to).powi(2)).clamp(0, 1)))
 }
