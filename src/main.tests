@@ -1,5 +1,7 @@
 // These tests run the real main on a simulated machine.
 import server/scenarios { CommandResult, read_file, run_command, write_file }
+import ./jobs { Job, Sea }
+import ./picture_checks { check_picture }
 import ./samples { Sample }
 
 const grid = """
@@ -135,4 +137,22 @@ test "the table matches the model at every cell" (sample: Sample) with scenarios
     expect outcome.exit_code == 0
     expect outcome.stdout.lines().map(line => line.words().list().join(" ")) == expected
   })
+}
+
+fn saved_picture(job: Job) -> Text {
+  write_file("grid", job.terrain_text())
+  write_file("marks", job.places_text())
+  outcome = run_command("grid marks -o map.svg -w {job.band_width} -n {job.band_count}")
+  expect outcome.exit_code == 0
+  read_file("map.svg") else panic("no picture was saved")
+}
+
+test "the saved picture shows the example, at each size of cell" with scenarios {
+  job = Job.example(each(Sea.all))
+  expect Set.of(job.shades()).size == 4 + 3
+  with_tool(() => check_picture(job, saved_picture(job)))
+}
+
+test "the saved picture shows what the model says" (job: Job) with scenarios {
+  with_tool(() => check_picture(job, saved_picture(job)))
 }

@@ -68,3 +68,18 @@ pub fn Segment.distance_to(self, point: Point) -> F64 {
   along = (point.0 - @from.0) * (@to.0 - @from.0) + (point.1 - @from.1) * (@to.1 - @from.1)
   distance(point, @at((along / distance(@from, @to).powi(2)).clamp(0, 1)))
 }
+
+// Positive on one side of the segment's line, and negative on the other.
+fn Segment.side_of(self, point: Point) -> F64 {
+  (@to.0 - @from.0) * (point.1 - @from.1) - (@to.1 - @from.1) * (point.0 - @from.0)
+}
+
+// Where two segments cross or touch, unless they lie along one line.
+pub fn Segment.crossing(self, other: Segment) -> Point? {
+  (start, end) = (other.side_of(@from), other.side_of(@to))
+  if start == end or start * end > 0 or @side_of(other.from) * @side_of(other.to) > 0 {
+    return none
+  }
+
+  @at(start / (start - end))
+}

@@ -1,9 +1,8 @@
+import ./jobs { Few }
 import ./path_reader
 import ./samples { Sample }
 import ./terrain as terrains
 import ./travel
-
-type Few = Int where 1 <= it <= 5
 
 const unmarked = Places { depots: [], addresses: [] }
 

@@ -1,0 +1,63 @@
+// A whole run's inputs, made from a sample, and what the model says that its map should show.
+import ./bands { Bands, Shade }
+import ./samples { Sample, Tile }
+
+// Columns and rows of water that lie to the left of the sample and above it. They make a map large
+// enough to be drawn with smaller cells, and put the sample where a wrong scale shows most.
+pub table Sea | columns: Size | rows: Size {
+  absent      | 0             | 0
+  narrow      | 24            | 1
+  wide        | 260           | 0
+  tall        | 1             | 137
+}
+
+pub type Few = Int where 1 <= it <= 5
+pub data Job { sample: Sample, sea: Sea, band_width: Few, band_count: Few }
+
+// It has four bands, a tie, water, a cliff and an island.
+pub fn Job.example(sea: Sea) -> Job {
+  rows: [Str; 4] = ["1 1 3 9 ~ 1", "1 ^ 2 9 ~ ~", "1 2 2 3 1 1", "0 9 9 3 2 1"]
+  words = rows.flat_map(row => row.words().list())
+  var tiles = [Tile.water; 36]
+  for cell, word in words {
+    tiles[cell] = Tile.all.first_where(tile => tile.word == word) else panic("no such tile")
+  }
+
+  sample = Sample { width: 6, height: 4, tiles, first_depot: 0, others: [23] }
+  Job { sample, sea, band_width: 2, band_count: 4 }
+}
+
+pub fn Job.columns(self) -> Int { @sea.columns + @sample.width }
+pub fn Job.rows(self) -> Int { @sea.rows + @sample.height }
+pub fn Job.bands(self) -> Bands { Bands { width: @band_width, count: @band_count } }
+
+// The column and row on the whole map of one of the sample's cells. They count from 0.
+pub fn Job.position(self, cell: Size) -> (Int, Int) {
+  (@sea.columns + cell % @sample.width, @sea.rows + cell / @sample.width)
+}
+
+pub fn Job.terrain_text(self) -> Text {
+  shore = @sample.terrain_text().lines().map(row => "{"~ ".repeat(@sea.columns)}{row}\n")
+  "{"~ ".repeat(@columns())}\n".repeat(@sea.rows) + shore.join("")
+}
+
+pub fn Job.places_text(self) -> Text {
+  var text = ""
+  for depot, cell in @sample.depots() {
+    (column, row) = @position(cell)
+    text.add("depot {column + 1} {row + 1} D{depot}\n")
+  }
+
+  text
+}
+
+// The shade of each of the sample's cells.
+pub fn Job.shades(self) -> List<Shade> {
+  nearest = @sample.nearest()
+  List.filled_by(nearest.size, cell => match (nearest[cell], @sample.tile(cell)) {
+    (some((minutes, _)), _) => :band(min(minutes / @band_width, @band_count - 1))
+    (none, :water) => :water
+    (none, :cliff) => :cliff
+    (none, _) => :cut_off
+  })
+}
