@@ -12,11 +12,11 @@ pub table Sea | columns: Size | rows: Size {
 }
 
 pub type Few = Int where 1 <= it <= 5
-pub data Job { sample: Sample, sea: Sea, band_width: Few, band_count: Few }
+pub data Job { sample: Sample, sea: Sea, address_picks: List<u8>, band_width: Few, band_count: Few }
 
-// It has four bands, a tie, water, a cliff and an island.
+// It has four bands, a tie and routes that join, and addresses on an island, a cliff and a depot.
 pub fn Job.example(sea: Sea) -> Job {
-  rows: [Str; 4] = ["1 1 3 9 ~ 1", "1 ^ 2 9 ~ ~", "1 2 2 3 1 1", "0 9 9 3 2 1"]
+  rows: [Str; 4] = ["1 1 3 9 ~ 1", "1 ^ 2 9 ~ ~", "1 2 2 2 1 1", "0 9 9 3 2 1"]
   words = rows.flat_map(row => row.words().list())
   var tiles = [Tile.water; 36]
   for cell, word in words {
@@ -24,12 +24,17 @@ pub fn Job.example(sea: Sea) -> Job {
   }
 
   sample = Sample { width: 6, height: 4, tiles, first_depot: 0, others: [23] }
-  Job { sample, sea, band_width: 2, band_count: 4 }
+  Job { sample, sea, address_picks: [3, 2, 5, 7, 19, 14, 23], band_width: 2, band_count: 4 }
 }
 
 pub fn Job.columns(self) -> Int { @sea.columns + @sample.width }
 pub fn Job.rows(self) -> Int { @sea.rows + @sample.height }
 pub fn Job.bands(self) -> Bands { Bands { width: @band_width, count: @band_count } }
+
+// Up to eight of the sample's cells, which may repeat.
+pub fn Job.addresses(self) -> List<Size> {
+  @address_picks.first_items(8).map(pick => Size(Int(pick) % @sample.cell_count()))
+}
 
 // The column and row on the whole map of one of the sample's cells. They count from 0.
 pub fn Job.position(self, cell: Size) -> (Int, Int) {
@@ -46,6 +51,11 @@ pub fn Job.places_text(self) -> Text {
   for depot, cell in @sample.depots() {
     (column, row) = @position(cell)
     text.add("depot {column + 1} {row + 1} D{depot}\n")
+  }
+
+  for address, cell in @addresses() {
+    (column, row) = @position(cell)
+    text.add("address {column + 1} {row + 1} A{address}\n")
   }
 
   text

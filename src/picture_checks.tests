@@ -2,8 +2,8 @@
 // layout, and find the map by where its shades land on the page.
 import ./jobs { Job }
 import ./palette
-import ./path_reader { Point, Segment }
-import ./svg_reader { Frame, Page, Shape, color_at }
+import ./path_reader { Point, Segment, distance }
+import ./svg_reader { Frame, Kind, Page, Shape, color_at }
 
 // `regions` are the shapes of the shades, and `map` is the frame around them.
 type View { job: Job, page: Page, regions: List<Shape>, map: Frame }
@@ -15,15 +15,35 @@ pub fn check_picture(job: Job, svg: Str) {
   view.check_layout()
   view.check_shades()
   view.check_contour_lines()
+  view.check_markers()
+  view.check_routes()
 }
 
 fn is_region(shape: Shape) -> Bool { shape.kind is :path and shape.attributes["fill"] != "none" }
+
+fn is_route(shape: Shape) -> Bool { shape.kind is :path and shape.attributes["fill"] == "none" }
+fn is_marker(shape: Shape) -> Bool { shape.kind is not :text and shape.words != "" }
 
 fn View.cell_size(self) -> F64 { (@map.right - @map.left) / F64(@job.columns()) }
 
 fn View.center(self, cell: Size) -> Point {
   (column, row) = @job.position(cell)
   (@map.left + (F64(column) + 0.5) * @cell_size(), @map.top + (F64(row) + 0.5) * @cell_size())
+}
+
+// A map with cells of an odd size puts its marks on whole pixels, just off center.
+fn View.cell_at(self, point: Point) -> Size {
+  for cell in 0..@job.sample.cell_count() {
+    if distance(@center(cell), point) < 0.75 { return cell }
+  }
+
+  panic("a mark isn't at the center of a cell")
+}
+
+// The shapes that are painted after every shade, and so can be seen.
+fn View.marks(self) -> [Shape] {
+  last_region = @page.shapes.find_last_where(is_region) else panic("there's no map")
+  @page.shapes[last_region + 1..]
 }
 
 // Nothing is cut off, and cells are square. They're as large as fits in 1,000 pixels, but from 4 to
@@ -66,4 +86,55 @@ fn View.check_contour_lines(self) {
       }
     }
   }
+}
+
+// Each depot has a square on its cell and each address a circle, with the right tooltip.
+fn View.check_markers(self) {
+  nearest = @job.sample.nearest()
+  var expected = List<(Kind, Size, Text)>()
+  for depot, cell in @job.sample.depots() { expected.push((:rect, cell, "D{depot}")) }
+  for address, cell in @job.addresses() {
+    time = if nearest[cell] is some((minutes, _)) { "{minutes} min" } else { "unreachable" }
+    expected.push((:circle, cell, "A{address}, {time}"))
+  }
+
+  markers = @marks().filter(is_marker)
+  expect markers.map(marker => (marker.kind, @cell_at(marker.frame().center()), marker.words))
+    == expected
+  for marker in markers {
+    expect 6 <= marker.frame().right - marker.frame().left <= 16
+    expect marker.line_width >= 1 and marker.attributes["stroke"] != marker.attributes["fill"]
+  }
+}
+
+// The dots lead from each address to the depot that serves it, in the model's time. No step is
+// drawn twice, and none that isn't on such a route.
+fn View.check_routes(self) {
+  var steps = Map<Size, Size>(), followed = Set<Size>()
+  for route in @marks().filter(is_route) {
+    // The dots are only the round ends of dashes that have next to no length.
+    expect route.line_width >= 1 and route.attributes["stroke-linecap"] == "round"
+    expect route.attributes["stroke-opacity"].to_float() is some(opacity) and opacity >= 0.5
+    for step in route.outline {
+      (from, to) = (@cell_at(step.from), @cell_at(step.to))
+      expect @job.sample.are_adjacent(from, to) and not steps.has(from)
+      steps[from] = to
+    }
+  }
+
+  nearest = @job.sample.nearest()
+  for address in @job.addresses() {
+    (expected_minutes, depot) = nearest[address] else continue
+    var cell = address, minutes = 0
+    for _ in 0..steps.size {
+      next = steps.get(cell) else break
+      minutes += @job.sample.tile(cell).cost else panic("a route crosses water or a cliff")
+      followed.add(cell)
+      cell = next
+    }
+
+    expect (cell, minutes) == (@job.sample.depots()[depot], expected_minutes)
+  }
+
+  expect followed.size == steps.size
 }

@@ -177,6 +177,8 @@ pub fn Frame.around(outline: [Segment]) -> Frame {
 
 pub fn Shape.frame(self) -> Frame { Frame.around(@outline) }
 
+pub fn Frame.center(self) -> Point { ((@left + @right) / 2, (@top + @bottom) / 2) }
+
 pub fn Frame.contains(self, other: Frame) -> Bool {
   @left <= other.left and other.right <= @right and @top <= other.top and other.bottom <= @bottom
 }
