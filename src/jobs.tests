@@ -12,7 +12,15 @@ pub table Sea | columns: Size | rows: Size {
 }
 
 pub type Few = Int where 1 <= it <= 5
-pub data Job { sample: Sample, sea: Sea, address_picks: List<u8>, band_width: Few, band_count: Few }
+pub type BandCount = Int where 1 <= it <= 20
+
+pub data Job {
+  sample: Sample,
+  sea: Sea,
+  address_picks: List<u8>,
+  band_width: Few,
+  band_count: BandCount,
+}
 
 // It has four bands, a tie and routes that join, and addresses on an island, a cliff and a depot.
 pub fn Job.example(sea: Sea) -> Job {

@@ -3,6 +3,7 @@ import server/scenarios { CommandResult, read_file, run_command, write_file }
 import ./jobs { Job, Sea }
 import ./picture_checks { check_picture }
 import ./samples { Sample }
+import ./svg_reader
 
 const grid = """
   5 10 10 30 ~ 1
@@ -154,5 +155,20 @@ test "the saved picture shows the example, at each size of cell" with scenarios 
 }
 
 test "the saved picture shows what the model says" (job: Job) with scenarios {
+  with_tool(() => check_picture(job, saved_picture(job)))
+}
+
+test "the saved picture labels each place that has room" with scenarios {
+  with_tool(() => {
+    page = svg_reader.read(saved_picture(Job.example(:absent)))
+    labels = page.shapes.filter(shape => shape.kind is :text).map(text => text.words)
+    expect labels.last_items(9).join("; ")
+      == "D0; D1; A0, 13 min; A1, 4 min; A2, unreachable; A3, unreachable; A4, 11 min; A5, 6 min; A6, 0 min"
+  })
+}
+
+test "a legend of many bands wraps, and the map makes room for it" with scenarios {
+  job = Job { ..Job.example(:absent), band_width: 1, band_count: 20 }
+  expect Set.of(job.shades()).size > 10
   with_tool(() => check_picture(job, saved_picture(job)))
 }

@@ -1,5 +1,6 @@
 // What someone who opens a job's picture has to see. These checks know nothing of the picture's
 // layout, and find the map by where its shades land on the page.
+import ./bands { Shade }
 import ./jobs { Job }
 import ./palette
 import ./path_reader { Point, Segment, distance }
@@ -17,6 +18,9 @@ pub fn check_picture(job: Job, svg: Str) {
   view.check_contour_lines()
   view.check_markers()
   view.check_routes()
+  view.check_labels()
+  view.check_legend()
+  view.check_nothing_hides_text()
 }
 
 fn is_region(shape: Shape) -> Bool { shape.kind is :path and shape.attributes["fill"] != "none" }
@@ -137,4 +141,63 @@ fn View.check_routes(self) {
   }
 
   expect followed.size == steps.size
+}
+
+// A label repeats the tooltip of a marker that's beside it.
+fn View.check_labels(self) {
+  markers = @marks().filter(is_marker)
+  for label in @marks().filter(shape => shape.kind is :text) {
+    marker = markers.first_where(shape => shape.words == label.words) else panic("a stray label")
+    expect label.outline.any(side => side.distance_to(marker.frame().center()) < 20)
+  }
+}
+
+// The legend has the shades that are on the map, and each one's words are just right of its color.
+fn View.check_legend(self) {
+  swatches = @page.shapes.filter(shape => is_swatch(shape, @page))
+  var entries = List<(Text, Text)>(), expected = List<(Text, Text)>()
+  for swatch in swatches {
+    (x, y) = swatch.frame().center()
+    beside = Frame { left: x, top: y, right: swatch.frame().right + 10, bottom: y }
+    words = @page.shapes.filter(shape => shape.kind is :text and shape.frame().overlaps(beside))
+    entries.push((color_at(@page.shapes, (x, y)) else "", words.map(text => text.words).join("|")))
+    expect swatch.frame().bottom < @map.top
+  }
+
+  var shades = @job.shades()
+  if @job.sea is not :absent { shades.push(:water) }
+  for shade in shades {
+    expected.push_unique(
+      (palette.hex(palette.fill(shade, @job.bands())), legend_words(shade, @job))
+    )
+  }
+
+  expect entries.sorted() == expected.sorted()
+}
+
+// Of the other rectangles, one is the background and the rest are markers.
+fn is_swatch(shape: Shape, page: Page) -> Bool {
+  shape.kind is :rect and not is_marker(shape) and shape.frame() != page.frame
+}
+
+fn legend_words(shade: Shade, job: Job) -> Text {
+  match shade {
+    :band(index) if index + 1 == job.band_count => "{index * job.band_width}+ min"
+    :band(index) if job.band_width == 1 => "{index} min"
+    :band(index) => "{index * job.band_width}–{(index + 1) * job.band_width - 1} min"
+    :cut_off => "Unreachable: cut off"
+    :water => "Unreachable: water"
+    :cliff => "Unreachable: cliff"
+  }
+}
+
+// Each text is large enough to read, and clear of the other texts, the markers and the swatches.
+fn View.check_nothing_hides_text(self) {
+  small = @page.shapes.filter(shape => shape.words != "" or is_swatch(shape, @page))
+  frames = small.map(shape => shape.frame())
+  for at, shape in small {
+    if shape.kind is not :text { continue }
+    expect frames[at].bottom - frames[at].top >= 10 and shape.attributes["fill"] == "black"
+    expect frames.count(frame => frame.overlaps(frames[at])) == 1
+  }
 }

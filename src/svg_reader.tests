@@ -179,6 +179,10 @@ pub fn Shape.frame(self) -> Frame { Frame.around(@outline) }
 
 pub fn Frame.center(self) -> Point { ((@left + @right) / 2, (@top + @bottom) / 2) }
 
+pub fn Frame.overlaps(self, other: Frame) -> Bool {
+  @left < other.right and other.left < @right and @top < other.bottom and other.top < @bottom
+}
+
 pub fn Frame.contains(self, other: Frame) -> Bool {
   @left <= other.left and other.right <= @right and @top <= other.top and other.bottom <= @bottom
 }
