@@ -35,10 +35,28 @@ pub fn arrivals(terrain: Terrain, depots: [Size]) -> List<Arrival?> {
     no_route_is_quicker(terrain, depots, result, route)
   }
 
+  // Of depots that are equally near, the one that's listed first serves the cell.
+  claim every depot in 0..depots.size {
+    every route: List<Size> {
+      if is_route(terrain, route)
+          and route[0] == depots[depot]
+          and enters_no_free_depot(terrain, depots, route) {
+        wins_no_tie(terrain, result, route, depot)
+      }
+    }
+  } by {
+    no_route_wins_a_tie(terrain, depots, result, route, depot)
+  }
+
   var found: List<Arrival?> = List.filled(terrain.cells.size, none), frontier = Heap<Visit>()
   for depot, cell in depots {
     invariant every other in 0..found.size { found[other] is none or is_start(found[other]) }
     invariant every earlier in 0..depot { is_start(found[depots[earlier]]) }
+    invariant every earlier in 0..depot { is_served_by_at_most(found[depots[earlier]], earlier) }
+    invariant every other in 0..found.size {
+      found[other] is none or is_served_by_at_most(found[other], depot)
+    }
+
     invariant is_heap(frontier.items(), is_sooner)
     invariant every other in 0..found.size {
       found[other] is none or is_queued(other, frontier.items())
@@ -53,6 +71,7 @@ pub fn arrivals(terrain: Terrain, depots: [Size]) -> List<Arrival?> {
   // a cell is the quickest, and no arrival is ever revised.
   while frontier.pop(is_sooner) is some(visit) {
     invariant found.size == terrain.cells.size and is_chained(terrain, depots, found)
+    invariant every depot in 0..depots.size { is_served_by_at_most(found[depots[depot]], depot) }
     invariant every queued in frontier.items() { is_recorded(queued, found) }
     invariant is_heap(frontier.items(), is_sooner)
 
@@ -62,7 +81,7 @@ pub fn arrivals(terrain: Terrain, depots: [Size]) -> List<Arrival?> {
     }
 
     // No visit that's still to come can improve on a time that has been given.
-    invariant every queued in frontier.items() { were_entered_by(terrain, found, queued.minutes) }
+    invariant every queued in frontier.items() { were_entered_by(terrain, found, queued) }
     decreases found.count(arrival => arrival is none) + frontier.size
 
     neighbors = terrain.neighbors(visit.cell)
@@ -71,14 +90,15 @@ pub fn arrivals(terrain: Terrain, depots: [Size]) -> List<Arrival?> {
       invariant found.size == terrain.cells.size and is_chained(terrain, depots, found)
       invariant every queued in frontier.items() { is_recorded(queued, found) }
       invariant is_recorded(visit, found)
+      invariant every depot in 0..depots.size { is_served_by_at_most(found[depots[depot]], depot) }
       invariant every other in 0..found.size {
         other == visit.cell
           or has_no_shortcut_from(terrain, found, other)
           or is_queued(other, frontier.items())
       }
 
-      invariant were_entered_by(terrain, found, visit.minutes)
-      invariant every queued in frontier.items() { visit.minutes <= queued.minutes }
+      invariant were_entered_by(terrain, found, visit)
+      invariant every queued in frontier.items() { not is_sooner(queued, visit) }
       invariant every tried in 0..side {
         if neighbors[tried] is some(other) and terrain.is_land(other) { found[other] is not none }
       }
@@ -144,8 +164,8 @@ pub spec fn is_chained(terrain: Terrain, depots: [Size], found: [Arrival?]) -> B
   }
 }
 
-// If the cell has a time, its chain is a route that starts at the depot that's named, and takes
-// exactly that long.
+// If the cell has a time, its chain is a route that starts at the depot that's named, takes exactly
+// that long and enters no other depot's cell.
 pub spec fn can_be_driven(terrain: Terrain, depots: [Size], found: [Arrival?], cell: Int) -> Bool {
   if 0 <= cell < found.size and found[cell] is some(arrival) {
     is_route(terrain, arrival.route)
@@ -153,6 +173,7 @@ pub spec fn can_be_driven(terrain: Terrain, depots: [Size], found: [Arrival?], c
       and arrival.route[0] == depots[arrival.depot]
       and arrival.route[arrival.route.size - 1] == cell
       and route_minutes(terrain, arrival.route) == arrival.minutes
+      and every at in 1..arrival.route.size { not depots.has(arrival.route[at]) }
   } else {
     true
   }
@@ -164,4 +185,20 @@ pub spec fn is_no_quicker(terrain: Terrain, found: [Arrival?], route: [Size]) ->
     and end < found.size
     and found[end] is some(arrival)
     and arrival.minutes <= route_minutes(terrain, route)
+}
+
+// A depot serves what's behind it, even if another can cross its cell for nothing. So a route that
+// does so has no part in a tie.
+pub spec fn enters_no_free_depot(terrain: Terrain, depots: [Size], route: [Size]) -> Bool {
+  every at in 1..route.size { terrain.cost(route[at]) > 0 or not depots.has(route[at]) }
+}
+
+// The cell where this depot's route ends is reached sooner, or else it's served by this depot or
+// one that's listed before it.
+pub spec fn wins_no_tie(terrain: Terrain, found: [Arrival?], route: [Size], depot: Int) -> Bool {
+  route.last() is some(end)
+    and end < found.size
+    and found[end] is some(arrival)
+    and (arrival.minutes < route_minutes(terrain, route)
+      or (arrival.minutes == route_minutes(terrain, route) and arrival.depot <= depot))
 }

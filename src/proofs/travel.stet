@@ -1,12 +1,24 @@
-// What the search's loops keep true, and the two inductions that lead from there to its claims.
+// What the search's loops keep true, and the inductions that lead from there to its claims.
 part of travel
 
-// If this cell is reached, so is the land beside it, and no later than by a step from here.
+// A way that takes these minutes from this depot is no quicker, and wouldn't win a tie. A depot
+// keeps its own cell in any tie.
+spec fn is_as_good(arrival: Arrival, minutes: Int, depot: Int) -> Bool {
+  arrival.minutes < minutes
+    or (arrival.minutes == minutes and (arrival.depot <= depot or arrival.previous is none))
+}
+
+spec fn is_served_by_at_most(arrival: Arrival?, depot: Int) -> Bool {
+  arrival is some(reached) and reached.depot <= depot
+}
+
+// If this cell is reached, so is the land beside it, and a step from here is no better.
 spec fn has_no_shortcut_from(terrain: Terrain, found: [Arrival?], cell: Int) -> Bool {
   if 0 <= cell < found.size and found[cell] is some(here) {
     every other in 0..found.size {
       if terrain.are_adjacent(cell, other) and terrain.is_land(other) {
-        found[other] is some(there) and there.minutes <= here.minutes + terrain.cost(other)
+        found[other] is some(there)
+          and is_as_good(there, here.minutes + terrain.cost(other), here.depot)
       }
     }
   } else {
@@ -14,10 +26,12 @@ spec fn has_no_shortcut_from(terrain: Terrain, found: [Arrival?], cell: Int) -> 
   }
 }
 
-// The step into each reached cell began no later than this.
-spec fn were_entered_by(terrain: Terrain, found: [Arrival?], minutes: Int) -> Bool {
+// The step into each reached cell began with this visit or one that comes no later.
+spec fn were_entered_by(terrain: Terrain, found: [Arrival?], visit: Visit) -> Bool {
   every cell in 0..found.size {
-    if found[cell] is some(arrival) { arrival.minutes <= minutes + terrain.cost(cell) }
+    if found[cell] is some(arrival) {
+      is_as_good(arrival, visit.minutes + terrain.cost(cell), visit.depot)
+    }
   }
 }
 
@@ -38,6 +52,7 @@ spec fn is_recorded(visit: Visit, found: [Arrival?]) -> Bool {
 
 proof fn every_time_has_a_route(terrain: Terrain, depots: [Size], found: [Arrival?], cell: Size) {
   require is_chained(terrain, depots, found), cell < found.size
+  require every depot in depots { depot < found.size and is_start(found[depot]) }
   decreases route_to(found, cell).size
 
   claim can_be_driven(terrain, depots, found, cell)
@@ -58,5 +73,25 @@ proof fn no_route_is_quicker(terrain: Terrain, depots: [Size], found: [Arrival?]
 
   if route.size > 1 {
     no_route_is_quicker(terrain, depots, found, route[..route.size - 1])
+  }
+}
+
+proof fn no_route_wins_a_tie(
+  terrain: Terrain,
+  depots: [Size],
+  found: [Arrival?],
+  route: [Size],
+  depot: Size,
+) {
+  require found.size == terrain.cells.size, is_chained(terrain, depots, found)
+  require every cell in 0..found.size { has_no_shortcut_from(terrain, found, cell) }
+  require is_route(terrain, route), enters_no_free_depot(terrain, depots, route)
+  require is_start(found[route[0]]), is_served_by_at_most(found[route[0]], depot)
+  decreases route.size
+
+  claim wins_no_tie(terrain, found, route, depot)
+
+  if route.size > 1 {
+    no_route_wins_a_tie(terrain, depots, found, route[..route.size - 1], depot)
   }
 }
