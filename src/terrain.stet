@@ -12,6 +12,11 @@ pub type Terrain {
   pub readonly cells: List<Ground>,
 }
   claim @width >= 1 and @height >= 1 and @cells.size == @width * @height
+  claim total_cost(@cells) <= Int.max_value()  // So no travel time can overflow.
+
+pub spec fn total_cost(cells: [Ground]) -> Int {
+  cells.sum(ground => if ground is :land(minutes) { minutes } else { 0 })
+}
 
 pub type TerrainError =
   | empty
@@ -35,10 +40,14 @@ pub fn TerrainError.message(self) -> Text {
 pub fn parse(text: Str) -> Terrain {
   var cells = List<Ground>(), width: Size = 0, height: Size = 0, total = 0
   for index, row in text.lines() {
+    invariant total == total_cost(cells)
+
     if row.is_blank() { continue }
     line = index + 1
     var found: Size = 0
     for word in row.words() {
+      invariant total == total_cost(cells)
+
       found += 1
       ground = parse_ground(word, line, found)
 

@@ -1,7 +1,7 @@
 // Travel times from the nearest depot, by Dijkstra's algorithm.
 part proofs/travel
 
-import ./terrain { Minutes, Terrain }
+import ./terrain { Ground, Minutes, Terrain, total_cost }
 
 // The quickest way to a cell. `depot` is a position in the list of depots, and `previous` is the
 // cell before this one on the way, which a depot doesn't have.
@@ -22,6 +22,7 @@ pub fn arrivals(terrain: Terrain, depots: [Size]) -> List<Arrival?> {
   claim every cell in depots { is_start(result[cell]) }
   claim is_chained(terrain, depots, result)
   claim terminates
+  claim never panics
 
   // Nobody is promised a time that can't be driven.
   claim every cell in 0..result.size { can_be_driven(terrain, depots, result, cell) } by {
@@ -67,6 +68,10 @@ pub fn arrivals(terrain: Terrain, depots: [Size]) -> List<Arrival?> {
     frontier.push(Visit { minutes: 0, depot, cell }, is_sooner)
   }
 
+  // The terrain, with each cell that has been paid for made free. None is paid for twice, so no
+  // time can be more than the terrain's total cost, which fits in an Int.
+  spec var unpaid = terrain.cells
+
   // A cell costs the same from every side, and visits come in order of time. So the first way into
   // a cell is the quickest, and no arrival is ever revised.
   while frontier.pop(is_sooner) is some(visit) {
@@ -74,6 +79,10 @@ pub fn arrivals(terrain: Terrain, depots: [Size]) -> List<Arrival?> {
     invariant every depot in 0..depots.size { is_served_by_at_most(found[depots[depot]], depot) }
     invariant every queued in frontier.items() { is_recorded(queued, found) }
     invariant is_heap(frontier.items(), is_sooner)
+    invariant is_unpaid_where_unreached(terrain, found, unpaid)
+    invariant every queued in frontier.items() {
+      queued.minutes + total_cost(unpaid) <= total_cost(terrain.cells)
+    }
 
     // Any shortcut that's left starts at a cell that's still to be visited.
     invariant every other in 0..found.size {
@@ -104,10 +113,18 @@ pub fn arrivals(terrain: Terrain, depots: [Size]) -> List<Arrival?> {
       }
 
       invariant found.count(arrival => arrival is none) + frontier.size == work_left
+      invariant is_unpaid_where_unreached(terrain, found, unpaid)
+      invariant every queued in frontier.items() {
+        queued.minutes + total_cost(unpaid) <= total_cost(terrain.cells)
+      }
+
+      invariant visit.minutes + total_cost(unpaid) <= total_cost(terrain.cells)
 
       cell = neighbor else continue
       :land(cost) = terrain.cells[cell] else continue
       if found[cell] is not none { continue }
+      spec unpaid[cell] = :land(0)
+      prove total_cost(unpaid) >= 0
       minutes = visit.minutes + cost
       found[cell] = Arrival {
         minutes,

@@ -35,6 +35,12 @@ spec fn were_entered_by(terrain: Terrain, found: [Arrival?], visit: Visit) -> Bo
   }
 }
 
+spec fn is_unpaid_where_unreached(terrain: Terrain, found: [Arrival?], unpaid: [Ground]) -> Bool {
+  unpaid.size == found.size == terrain.cells.size and every cell in 0..found.size {
+    found[cell] is not none or unpaid[cell] == terrain.cells[cell]
+  }
+}
+
 spec fn is_queued(cell: Int, visits: [Visit]) -> Bool {
   any visit in visits { visit.cell == cell }
 }
