@@ -38,6 +38,8 @@ pub fn Bands.shades(self, terrain: Terrain, arrivals: [Arrival?]) -> List<Shade>
       some(arrival) =>
         result[cell] is :band(index) and index == min(arrival.minutes / @width, @count - 1)
       none => result[cell] is not :band(_)
+        and (result[cell] is :water) == (terrain.cells[cell] is :water)
+        and (result[cell] is :cliff) == (terrain.cells[cell] is :cliff)
     }
   }
 

@@ -49,6 +49,30 @@ fn save_picture(options: Options, svg: Str) {
 }
 
 fn run(options: Options) {
+  // The table and the picture both show all the places that were read, with the times from their
+  // depots.
+  claim before report.address_table(listed, times) {
+    any place_lists.parse(_, ground) returned parsed {
+      listed == parsed and any travel.arrivals(searched, starts) returned found {
+        searched == ground
+          and starts == listed.depots.map(depot => depot.cell)
+          and identical(times, found)
+      }
+    }
+  }
+
+  claim before picture.svg(drawn, marked, times, _) {
+    any place_lists.parse(_, ground) returned parsed {
+      drawn == ground
+        and marked == parsed
+        and any travel.arrivals(searched, starts) returned found {
+          searched == ground
+            and starts == marked.depots.map(depot => depot.cell)
+            and identical(times, found)
+        }
+    }
+  }
+
   terrain_text = read_input(options.terrain.path())
   terrain = terrains.parse(terrain_text) catch e {
     fail Failure.bad_input("{options.terrain}: {e.message()}")

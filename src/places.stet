@@ -24,6 +24,12 @@ type Kind = depot | address
 
 // Reads lines such as "depot 12 30 Mill Yard". Columns and rows count from 1 at the top left.
 pub fn parse(text: Str, terrain: Terrain) -> Places {
+  claim if succeeds {
+    result.depots.size >= 1
+      and (every depot in result.depots { terrain.is_land(depot.cell) })
+      and every address in result.addresses { address.cell < terrain.cells.size }
+  }
+
   var depots = List<Place>(), addresses = List<Place>()
   for index, entry in text.lines() {
     if entry.is_blank() or entry.trim().starts_with("#") { continue }

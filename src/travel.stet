@@ -18,6 +18,8 @@ pub fn arrivals(terrain: Terrain, depots: [Size]) -> List<Arrival?> {
     cell < terrain.cells.size and terrain.cells[cell] is :land(_)
   }
 
+  proved require every cell in depots { terrain.is_land(cell) }  // So no input can fail that guard.
+
   claim result.size == terrain.cells.size
   claim every cell in depots { is_start(result[cell]) }
   claim is_chained(terrain, depots, result)
