@@ -1,5 +1,5 @@
 // These tests run the real main on a simulated machine.
-import server/scenarios { CommandResult, read_file, run_command, write_file }
+import server/scenarios { CommandResult, check_all_or_nothing, read_file, run_command, write_file }
 import ./jobs { Job, Sea }
 import ./picture_checks { check_picture }
 import ./samples { Sample }
@@ -72,6 +72,33 @@ test "bad input is refused with its file and line" with scenarios {
   })
 }
 
+test "each other mistake in a file has its own message" with scenarios {
+  with_tool(() => {
+    for (text, message) in [
+      ("", "the terrain has no cells"),
+      ("1 x", "line 1, cell 2: expected whole minutes, ~ for water or ^ for a cliff"),
+      (
+        "9223372036854775807\n1",
+        "line 2: the costs add up to more than 9223372036854775807 minutes",
+      ),
+    ] {
+      write_file("bad", text)
+      expect run_command("bad marks -o map.svg") == refusal("bad: {message}")
+    }
+
+    for (text, message) in [
+      ("address 1 1 Farm", "there is no depot"),
+      ("depot 1 1", "line 1: expected depot or address, then a column, a row and a name"),
+      ("depot 1 1 Yard\ndepot 5 1 Raft", "line 2: a depot can't be on water or a cliff"),
+    ] {
+      write_file("bad", text)
+      expect run_command("grid bad -o map.svg") == refusal("bad: {message}")
+    }
+
+    expect read_file("map.svg") is none
+  })
+}
+
 // The number of shades in the picture that a run with these options saves.
 fn shade_count(options: Str) -> Int {
   expect run_command("grid marks -o map.svg {options}") == CommandResult { stdout: served }
@@ -87,6 +114,27 @@ test "the options set the bands" with scenarios {
     expect shade_count("-w 5 -n 9223372036854775807") == 5 + 3
     expect shade_count("-w 9223372036854775807") == 1 + 3
     expect shade_count("--bands 1") == 1 + 3
+  })
+}
+
+test "by default the lines are at 20, 40 and 60 minutes" with scenarios {
+  with_tool(() => {
+    write_file("grid", "0 19 1 19 1 19 1 999")
+    write_file("marks", "depot 1 1 Yard")
+    expect run_command("grid marks -o map.svg").exit_code == 0
+    page = svg_reader.read(read_file("map.svg") else panic("no picture was saved"))
+    expect page.shapes.map(shape => shape.words).filter(words => words.ends_with(" min"))
+      == ["0–19 min", "20–39 min", "40–59 min", "60+ min"]
+  })
+}
+
+test "the largest time that a terrain allows is printed and drawn" with scenarios {
+  with_tool(() => {
+    write_file("grid", "0 9223372036854775807")
+    write_file("marks", "depot 1 1 Yard\naddress 2 1 Far")
+    outcome = run_command("grid marks -o map.svg -w 1 -n 9223372036854775807")
+    expect outcome.stdout.lines()[1..] == ["Far      Yard   9223372036854775807"]
+    expect read_file("map.svg") is some(saved) and saved.contains(">9223372036854775806+ min<")
   })
 }
 
@@ -114,6 +162,13 @@ test "a picture that can't be saved is an error" with scenarios {
       exit_code: 3,
       stderr: "isochrone: nowhere/map.svg: no such file or folder\n",
     }
+  })
+}
+
+test "a crash or a failing disk leaves the old picture or the whole new one" with scenarios {
+  with_tool(() => {
+    write_file("map.svg", "old")
+    check_all_or_nothing("grid marks -o map.svg")
   })
 }
 

@@ -28,3 +28,23 @@ test "any text is read as a full rectangle or refused" (text: Text) {
   terrain = parse(text) catch _ { return }
   expect terrain.cells.size == terrain.width * terrain.height
 }
+
+type Cell = land(u32) | water | cliff
+type Columns = Int where 1 <= it <= 12
+
+test "a grid of any costs reads back as it was written" (cells: [Cell; 24], width: Columns) {
+  var text = "", expected = List<Ground>()
+  for at, cell in cells[..24 / width * width] {
+    (word, ground): (Text, Ground) = match cell {
+      :land(minutes) => ("{minutes}", :land(minutes))
+      :water => ("~", :water)
+      :cliff => ("^", :cliff)
+    }
+
+    text.add(word + if (at + 1) % width == 0 { "\n" } else { " " })
+    expected.push(ground)
+  }
+
+  terrain = parse(text)
+  expect (terrain.width, terrain.height) == (width, 24 / width) and terrain.cells == expected
+}
