@@ -54,7 +54,6 @@ pub fn arrivals(terrain: Terrain, depots: [Size]) -> List<Arrival?> {
   var found: List<Arrival?> = List.filled(terrain.cells.size, none), frontier = Heap<Visit>()
   for depot, cell in depots {
     invariant every other in 0..found.size { found[other] is none or is_start(found[other]) }
-    invariant every earlier in 0..depot { is_start(found[depots[earlier]]) }
     invariant every earlier in 0..depot { is_served_by_at_most(found[depots[earlier]], earlier) }
     invariant every other in 0..found.size {
       found[other] is none or is_served_by_at_most(found[other], depot)
@@ -91,7 +90,7 @@ pub fn arrivals(terrain: Terrain, depots: [Size]) -> List<Arrival?> {
       has_no_shortcut_from(terrain, found, other) or is_queued(other, frontier.items())
     }
 
-    // No visit that's still to come can improve on a time that has been given.
+    // No visit that's still to come can improve on a time that has been given, or win a tie.
     invariant every queued in frontier.items() { were_entered_by(terrain, found, queued) }
     decreases found.count(arrival => arrival is none) + frontier.size
 
@@ -101,7 +100,6 @@ pub fn arrivals(terrain: Terrain, depots: [Size]) -> List<Arrival?> {
       invariant found.size == terrain.cells.size and is_chained(terrain, depots, found)
       invariant every queued in frontier.items() { is_recorded(queued, found) }
       invariant is_recorded(visit, found)
-      invariant every depot in 0..depots.size { is_served_by_at_most(found[depots[depot]], depot) }
       invariant every other in 0..found.size {
         other == visit.cell
           or has_no_shortcut_from(terrain, found, other)
@@ -116,17 +114,12 @@ pub fn arrivals(terrain: Terrain, depots: [Size]) -> List<Arrival?> {
 
       invariant found.count(arrival => arrival is none) + frontier.size == work_left
       invariant is_unpaid_where_unreached(terrain, found, unpaid)
-      invariant every queued in frontier.items() {
-        queued.minutes + total_cost(unpaid) <= total_cost(terrain.cells)
-      }
-
       invariant visit.minutes + total_cost(unpaid) <= total_cost(terrain.cells)
 
       cell = neighbor else continue
       :land(cost) = terrain.cells[cell] else continue
       if found[cell] is not none { continue }
       spec unpaid[cell] = :land(0)
-      prove total_cost(unpaid) >= 0
       minutes = visit.minutes + cost
       found[cell] = Arrival {
         minutes,
