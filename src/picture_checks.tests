@@ -119,6 +119,9 @@ fn View.check_routes(self) {
     // The dots are only the round ends of dashes that have next to no length.
     expect route.line_width >= 1 and route.attributes["stroke-linecap"] == "round"
     expect route.attributes["stroke-opacity"].to_float() is some(opacity) and opacity >= 0.5
+    expect route.attributes["stroke"] == "black"
+    expect route.attributes["stroke-dasharray"].words()
+      .all(length => length.to_float() is some(pixels) and pixels <= 8)
     for step in route.outline {
       (from, to) = (@cell_at(step.from), @cell_at(step.to))
       expect @job.sample.are_adjacent(from, to) and not steps.has(from)
@@ -191,13 +194,19 @@ fn legend_words(shade: Shade, job: Job) -> Text {
   }
 }
 
-// Each text is large enough to read, and clear of the other texts, the markers and the swatches.
+// Each text is black on a white page, large enough to read, and clear of the other texts, the
+// markers and the swatches.
 fn View.check_nothing_hides_text(self) {
+  expect color_at(@page.shapes, (1, 1)) == "white"
+
   small = @page.shapes.filter(shape => shape.words != "" or is_swatch(shape, @page))
   frames = small.map(shape => shape.frame())
   for at, shape in small {
     if shape.kind is not :text { continue }
     expect frames[at].bottom - frames[at].top >= 10 and shape.attributes["fill"] == "black"
+
+    // A halo is behind.
+    expect shape.line_width == 0 or shape.attributes["paint-order"] == "stroke"
     expect frames.count(frame => frame.overlaps(frames[at])) == 1
   }
 }
