@@ -12,10 +12,10 @@
 3. No depot can get there sooner than the time that I'm given.
 4. Water, cliffs and land that's cut off from every depot get no time, and are drawn as unreachable. All other land gets a time.
 5. A cell's band is its time divided by the band width, capped at the last band.
-6. The picture shows each cell in its band's color, with a contour line wherever two bands meet.
+6. The picture shows each cell in its band's color, with a contour line wherever two bands meet. The whole map is on the page, and each depot, address and route is marked on its own cells.
+7. If two depots are equally near, the one that's listed first serves the cell. But no route passes through another depot's cell, which only matters where that cell costs 0.
 
 ## Other rules
-- If two depots are equally near, the one that's listed first serves the cell. But no route passes through another depot's cell, which only matters where that cell costs 0.
 - Two depots may share a cell, and then the first serves it. Places may share a name.
 - An address may be on water or a cliff. It's reported as unreachable.
 - A terrain is refused if its costs add up to more than 2^63 - 1 minutes, so that no time can overflow.

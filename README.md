@@ -44,15 +44,29 @@ The places file has a column, a row and a name for each depot and address. Colum
 
 ## What's proved
 
-For every terrain and list of depots on land, the search ends, and of the times that it returns:
+For every terrain and places file that's accepted, the search ends without a crash or an overflow, and of the times that it returns:
 - Depots have time zero.
-- Any other reached cell's time is its predecessor's plus the cost of the step, so times never decrease along the chain. The chain leads over land, one side of a cell at a time, back to the depot that's named.
+- Any other reached cell's time is its predecessor's plus the cost of the step, so times never decrease along the chain. The chain leads over land, one side of a cell at a time, back to the depot that's named, and passes through no other depot's cell.
 - No route from any depot is quicker.
+- Of depots that are equally near, the one that's listed first serves the cell. A route doesn't count in a tie if it enters a depot's cell that costs 0, since that depot serves its own cell and what's behind it.
 - A cell has a time exactly if some route from a depot reaches it, so water, cliffs and cut-off land have none.
-- A cell with a time is put in the band that's its time divided by the band width, capped at the last. A cell with none is put in no band.
+
+And of what's done with those times:
+- A cell with a time is put in the band that's its time divided by the band width, capped at the last. A cell with none is put in no band, and is classed as water, a cliff or cut-off land, whichever it is.
+- The code for the table and for the picture is given all the places that were read, and the times from their depots.
+- The table's rows have each address in order, with the name of the depot that serves it and its minutes, or else "unreachable".
+
+The proofs start from the grid and the places as they were read, and stop at the table's rows and each cell's band.
 
 ## What's only tested or checked
 
-- Reading the files, breaking ties between depots, and printing the table are tested, partly against a slow model on generated maps.
-- Drawing is tested. The tests read the SVG back, and check that the center of each cell has its band's color or an unreachable one, and that neighboring shades share one contour line. Lines are smoothed, so near a band's edge a cell's corners may take its neighbor's color.
-- Sums are checked for overflow at run time. A terrain whose costs could overflow is refused when it's read.
+- Reading the files and options is tested: that good ones are accepted, and that the costs, names and positions are the ones written. It's only proved that an accepted terrain is a rectangle whose costs can't overflow, and that accepted places are on the map, with at least one depot and every depot on land.
+- Lining up and printing the table are tested, by comparing the whole command with a slow model on generated maps.
+- Drawing is tested. The tests read the saved SVG back, work out where each shape lands on the page, and compare that with the model, at four sizes of cell. They check that:
+  - nothing is cut off, and the center of each cell has its band's color or an unreachable one;
+  - a thin line runs between two cells exactly if their shades differ;
+  - each place has its marker on its cell, and the dots lead from each address to its depot in the time that's given;
+  - the legend has the right words for each color on the map, and no text runs into another or a marker.
+- That reader is the tests' own and not a browser, and it guesses how wide text is. Lines are smoothed, so near a band's edge a cell's corners may take its neighbor's color. Up to 100 bands are tested to have a color each, and with more, two may share one.
+- Saving is tested: the picture never overwrites an input, and a crash or a failing disk leaves the old picture or the whole new one.
+- Outside the search, indexes and sums are checked at run time.
