@@ -17,6 +17,7 @@
 
 ## Other rules
 - Two depots may share a cell, and then the first serves it. Places may share a name.
+- A line of either file may end with LF, CR LF or CR.
 - An address may be on water or a cliff. It's reported as unreachable.
 - A terrain is refused if its costs add up to more than 2^63 - 1 minutes, so that no time can overflow.
 - The legend lists only the bands that are on the map. A band's color depends on its index and the number of bands, and not on the terrain.

@@ -28,10 +28,11 @@ Options is cli.Cli {
 // Each case holds the message for the user.
 type Failure = bad_input(Text) | lost_output(Text)
 
-// Spreadsheets and some editors begin a file with a byte-order mark.
+// Spreadsheets and some editors begin a file with a byte-order mark. Some end lines with a CR
+// alone, which would pass for a space and make the whole map one row.
 fn read_input(path: Path) -> Text {
   text = io.read_text(path) catch e { fail Failure.bad_input(e.unquoted()) }
-  text.trim_prefix("\u{feff}")
+  text.trim_prefix("\u{feff}").replace("\r\n", "\n").replace("\r", "\n")
 }
 
 fn save_picture(options: Options, svg: Str) {

@@ -52,6 +52,18 @@ test "reads files that were saved on Windows" with scenarios {
   })
 }
 
+test "a CR alone ends a line" with scenarios {
+  with_tool(() => {
+    write_file("grid", grid.replace("\n", "\r"))
+    write_file("marks", marks.replace("\n", "\r"))
+    expect run_command("grid marks -o map.svg") == CommandResult { stdout: served }
+
+    write_file("bad", "1 2\r3 4\r\n5")
+    expect run_command("bad marks -o map.svg")
+      == refusal("bad: line 3: this row has 1 cell, but the first has 2")
+  })
+}
+
 test "a name can't send control codes to the terminal" with scenarios {
   with_tool(() => {
     write_file("marks", "depot 1 1 A\u{1b}\naddress 1 1 B\u{7}")
