@@ -239,3 +239,23 @@ test "a legend of many bands wraps, and the map makes room for it" with scenario
   expect Set.of(job.shades()).size > 10
   with_tool(() => check_picture(job, saved_picture(job)))
 }
+
+// The picture of these places, on a plain that's this many cells wide and 8 tall.
+fn picture_of_plain(columns: Int, listed: Str) -> svg_reader.Page {
+  write_file("grid", "{"1 ".repeat(columns)}\n".repeat(8))
+  write_file("marks", listed)
+  expect run_command("grid marks -o map.svg").exit_code == 0
+  svg_reader.read(read_file("map.svg") else panic("no picture was saved"))
+}
+
+test "a depot can be seen among the houses around it" with scenarios {
+  houses = ["49 3", "50 3", "51 3", "49 4", "51 4", "49 5", "50 5", "51 5"]
+  listed = "depot 50 4 Yard\n" + houses.map(house => "address {house} House\n").join("")
+  with_tool(() => {
+    page = picture_of_plain(300, listed)
+    depot = page.shapes.first_where(shape => shape.words == "Yard") else panic("no marker")
+    nearby =
+      page.shapes.filter(shape => shape.words != "" and shape.frame().overlaps(depot.frame()))
+    expect nearby.last()?.words == "Yard"
+  })
+}
