@@ -17,6 +17,7 @@ pub fn check_picture(job: Job, svg: Str) {
   view.check_shades()
   view.check_contour_lines()
   view.check_markers()
+  view.check_nothing_hides_depots()
   view.check_routes()
   view.check_labels()
   view.check_legend()
@@ -108,6 +109,24 @@ fn View.check_markers(self) {
   for marker in markers {
     expect 6 <= marker.frame().right - marker.frame().left <= 16
     expect marker.line_width >= 1 and marker.attributes["stroke"] != marker.attributes["fill"]
+  }
+}
+
+// Only a place that's on a depot's cell may cover any of a depot's square. An address that's there
+// shows in the middle, and is too small to hide the square.
+fn View.check_nothing_hides_depots(self) {
+  markers = @marks().filter(is_marker)
+  for at, depot in markers {
+    if depot.kind is not :rect { continue }
+    for above in markers[at + 1..] {
+      if not above.frame().overlaps(depot.frame()) { continue }
+      expect @job.sample.depots().has(@cell_at(above.frame().center()))
+      expect above.kind is :rect or not above.frame().contains(depot.frame())
+    }
+
+    center = depot.frame().center()
+    here = markers.filter(marker => marker.frame().center() == center)
+    expect (here.last()?.kind == :circle) == @job.addresses().has(@cell_at(center))
   }
 }
 
