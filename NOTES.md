@@ -12,7 +12,7 @@
 3. No depot can get there sooner than the time that I'm given.
 4. Water, cliffs and land that's cut off from every depot get no time, and are drawn as unreachable. All other land gets a time.
 5. A cell's band is its time divided by the band width, capped at the last band.
-6. The picture shows each cell in its band's color, with a contour line wherever two bands meet. The whole map is on the page, and each depot, address and route is marked on its own cells.
+6. The picture shows each cell in its band's color, with a contour line wherever two bands meet. The whole map is on the page, and each depot, address and route is marked on its own cells. Nearby addresses never hide a depot.
 7. If two depots are equally near, the one that's listed first serves the cell. But no route passes through another depot's cell, which only matters where that cell costs 0.
 
 ## Other rules
@@ -23,3 +23,4 @@
 - The legend lists only the bands that are on the map. A band's color depends on its index and the number of bands, and not on the terrain.
 - A cell is drawn from 4 to 64 pixels wide, so a map of more than 250 cells a side makes a picture that scrolls.
 - A place's label is left off the picture if there's no free room beside it. Its marker still has a tooltip, and an address is always in the table.
+- Where markers overlap, depots cover addresses, and later places cover earlier ones, with their tooltips. An address on a depot's own cell shows inside the square.

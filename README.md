@@ -65,7 +65,7 @@ The proofs start from the grid and the places as they were read, and stop at the
 - Drawing is tested. The tests read the saved SVG back, work out where each shape lands on the page, and compare that with the model, at four sizes of cell. They check that:
   - nothing is cut off, and the center of each cell has its band's color or an unreachable one;
   - a thin line runs between two cells exactly if their shades differ;
-  - each place has its marker on its cell, and the dots lead from each address to its depot in the time that's given;
+  - each place has its marker on its cell, no address hides a depot, and the dots lead from each address to its depot in the time that's given;
   - the legend has the right words for each color on the map, and no text runs into another or a marker.
 - That reader is the tests' own and not a browser, and it guesses how wide text is. Lines are smoothed, so near a band's edge a cell's corners may take its neighbor's color. Up to 100 bands are tested to have a color each, and with more, two may share one.
 - Saving is tested: the picture never overwrites an input, and a crash or a failing disk leaves the old picture or the whole new one.

@@ -9,27 +9,33 @@ import ./travel { Arrival }
 pub data Layout { cell_size: Int, width: Int }
 
 pub fn draw(terrain: Terrain, places: Places, arrivals: [Arrival?], layout: Layout) -> Html {
-  var board = Board.new(layout.width), symbols = List<Html>(), texts = List<Html>()
+  var board = Board.new(layout.width), texts = List<Html>()
   for place in places.depots + places.addresses {
     (x, y) = layout.center(terrain, place.cell)
     board.add_marker(x, y)
   }
 
   // Depots get the first choice of room. Every marker has a tooltip, in case its label finds none.
+  var squares = List<Html>()
   for depot in places.depots {
     (x, y) = layout.center(terrain, depot.cell)
     tooltip: Html = "<title>{depot.name}</title>"
-    symbols.push(
+    squares.push(
       "<rect x=\"{x - 6}\" y=\"{y - 6}\" width=\"12\" height=\"12\" stroke=\"white\">{tooltip}</rect>\n"
     )
     if board.place(depot.name, x, y) is some(spot) { texts.push(label(depot.name, spot, "bold")) }
   }
 
+  // Circles go under the squares, so that a town's addresses can't hide its depot. One that's on a
+  // depot's own cell fits inside the square, so it goes on top.
+  depot_cells = Set.of(places.depots.map(depot => depot.cell))
+  var circles_below = List<Html>(), circles_above = List<Html>()
   for address in places.addresses {
     (x, y) = layout.center(terrain, address.cell)
     words = caption(address, arrivals[address.cell])
     tooltip: Html = "<title>{words}</title>"
-    symbols.push(
+    edit circles = if depot_cells.has(address.cell) { circles_above } else { circles_below }
+    circles.push(
       "<circle cx=\"{x}\" cy=\"{y}\" r=\"4\" fill=\"white\" stroke=\"black\">{tooltip}</circle>\n"
     )
     if board.place(words, x, y) is some(spot) { texts.push(label(words, spot, "normal")) }
@@ -38,7 +44,7 @@ pub fn draw(terrain: Terrain, places: Places, arrivals: [Arrival?], layout: Layo
   """
     <path d="{routes(terrain, places.addresses, arrivals, layout)}" fill="none" stroke="black" stroke-opacity="0.6" stroke-width="2" stroke-dasharray="0.1 4" stroke-linecap="round"/>
     <g stroke-width="1.5">
-    {symbols}</g>
+    {circles_below}{squares}{circles_above}</g>
     <g font-size="13" stroke="white" stroke-opacity="0.85" stroke-width="3" stroke-linejoin="round" paint-order="stroke">
     {texts}</g>
 

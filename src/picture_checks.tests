@@ -104,8 +104,8 @@ fn View.check_markers(self) {
   }
 
   markers = @marks().filter(is_marker)
-  expect markers.map(marker => (marker.kind, @cell_at(marker.frame().center()), marker.words))
-    == expected
+  found = markers.map(marker => (marker.kind, @cell_at(marker.frame().center()), marker.words))
+  expect found.sorted_by(marker => marker.2) == expected.sorted_by(marker => marker.2)
   for marker in markers {
     expect 6 <= marker.frame().right - marker.frame().left <= 16
     expect marker.line_width >= 1 and marker.attributes["stroke"] != marker.attributes["fill"]
