@@ -259,3 +259,13 @@ test "a depot can be seen among the houses around it" with scenarios {
     expect nearby.last()?.words == "Yard"
   })
 }
+
+test "a name in capitals doesn't cover the next marker" with scenarios {
+  with_tool(() => {
+    page = picture_of_plain(50, "depot 2 2 WOODHAM COMMON WAREHOUSE\naddress 13 2 Farm")
+    farm = page.shapes.first_where(shape => shape.kind is :circle) else panic("no marker")
+    texts = page.shapes.filter(shape => shape.kind is :text)
+    expect texts.any(text => text.words == "WOODHAM COMMON WAREHOUSE")
+    expect not texts.any(text => text.frame().overlaps(farm.frame()))
+  })
+}

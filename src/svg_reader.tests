@@ -1,13 +1,14 @@
 // Reads an SVG file back as a viewer would, to tell where each shape lands on the page. It panics
 // at any element or attribute that it doesn't know, since that one might move or hide a shape.
 import ./path_reader { Point, Segment }
+import ./typesetting
 
 // Lengths are in pixels, from the page's top left. Later shapes are painted over earlier ones.
 pub data Page { frame: Frame, shapes: List<Shape> }
 pub data Frame { left: F64, top: F64, right: F64, bottom: F64 }
 pub type Kind = rect | circle | path | text
 
-// A circle's outline is the square around it, and a text's is a guess at the room that it takes.
+// A circle's outline is the square around it, and a text's is the room that it takes in bold.
 pub data Shape {
   kind: Kind,
   outline: List<Segment>,
@@ -117,7 +118,7 @@ fn Element.shape(self, content: Str, page: Frame) -> Shape {
     }
     :text => {
       size = @length("font-size")
-      width = 0.55 * size * F64(content.char_count())
+      width = typesetting.width(content, size)
       left = match @attributes["text-anchor"] {
         "start" => x
         "end" => x - width
