@@ -1,3 +1,5 @@
+import ./typesetting
+
 test "labels of one spot take the places around it, until there's no room" {
   var board = Board.new(400)
   board.add_marker(100, 50)
@@ -13,4 +15,25 @@ test "a label keeps off other markers and stays on the page" {
   board.add_marker(40, 50)
   expect board.place("Farm", 5, 50) == Spot { x: 15, y: 34, anchor: :start }
   expect board.place("Farm", 395, 50) == Spot { x: 385, y: 50, anchor: :end }
+}
+
+// With a marker at the page's edge, there's only one side for the label, and it's a pixel too
+// short.
+fn check_gets_its_room(name: Str) {
+  room = typesetting.width(name, 13).ceil().to_int() else panic("a width is finite")
+  var tight = Board.new(distance + room - 1), roomy = Board.new(distance + 3 * room)
+  expect tight.place(name, 0, 50) is none
+  expect roomy.place(name, 0, 50) is not none
+}
+
+test "a label takes at least the room that each of its characters needs" {
+  for character in typesetting.measured_characters() {
+    check_gets_its_room("{character}".repeat(20))
+  }
+}
+
+test "a label takes at least the room that any name needs" (picks: List<u8>) {
+  characters = typesetting.measured_characters()
+  name = picks.first_items(30).map(pick => "{characters[Int(pick) % characters.size]}").join("")
+  check_gets_its_room(name)
 }

@@ -17,6 +17,8 @@ const widths: List<(Int, Text)> = [
   (1000, "山田農場"),
 ]
 
+pub fn measured_characters() -> List<Char> { widths.flat_map(row => row.1.char_list()) }
+
 // In pixels, rounded up a little.
 pub fn width(text: Str, font_size: F64) -> F64 {
   var total = 0
