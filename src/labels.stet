@@ -1,7 +1,7 @@
 // Finds room for labels, so that those of nearby places don't hide each other.
+import unicode
 
-// Lengths are in pixels. The viewer chooses the font, so a character's width is a generous guess.
-const character_width = 8
+// Lengths are in pixels.
 const half_height = 6
 const marker_radius = 6
 const distance = 10
@@ -24,7 +24,7 @@ pub fn Board.add_marker(edit self, x: Int, y: Int) {
 // Takes a free spot beside the marker at (x, y), or returns none if there isn't one. It tries the
 // side with more room first.
 pub fn Board.place(edit self, words: Str, x: Int, y: Int) -> Spot? {
-  length = words.char_count() * character_width
+  length = words.char_list().sum(character_width)
   anchors: [Anchor; 2] = if x < @width / 2 { [:start, :end] } else { [:end, :start] }
   for middle in [y, y - line_height, y + line_height] {
     for anchor in anchors {
@@ -38,6 +38,22 @@ pub fn Board.place(edit self, words: Str, x: Int, y: Int) -> Spot? {
   }
 
   none
+}
+
+// The viewer chooses the font, so this is a generous guess. It's enough for bold Arial at 13
+// pixels.
+fn character_width(character: Char) -> Int {
+  match character {
+    'M' | 'W' | 'm' | '%' | '@' => 13
+    'A'..='H' | 'J'..='Z' | 'w' | '&' => 11
+    ' '..='~' => 8
+    else => match unicode.char_width(character) {
+      0 => 0
+      1 if unicode.is_letter(character) and not unicode.is_upper(character) => 12
+      1 => 15
+      else => 17
+    }
+  }
 }
 
 // The blocks that one line of text touches.
