@@ -1,6 +1,7 @@
 import ./places as place_lists
 import ./terrain as terrains
 import ./travel
+import ./typesetting
 
 fn drawn(marks: Str) -> Text {
   terrain = terrains.parse("1 9 1 ~\n1 1 1 ~")
@@ -33,4 +34,16 @@ test "a route leads to the depot, or to the route that it joins" {
 
 test "a name can't add markup or break the file" {
   expect drawn("depot 1 1 <b>A&B\u{1}").contains(">&lt;b&gt;A&amp;B\u{fffd}<")
+}
+
+// The address's label and its tooltip both end with its time, which reads from left to right.
+fn check_time_is_readable(name: Str) {
+  markup = drawn("depot 1 1 Yard\naddress 2 1 {name}")
+  captions =
+    markup.split('<').filter_map(element => (element.cut('>').1 else "").strip_suffix(", 9 min"))
+  expect captions.size == 2 and captions.all(typesetting.ends_left_to_right)
+}
+
+test "a name that runs from right to left doesn't take the minutes with it" {
+  check_time_is_readable(each("חוות הגליל 7", "مزرعة 12", "Ab\u{202e}c"))
 }
