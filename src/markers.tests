@@ -47,3 +47,12 @@ fn check_time_is_readable(name: Str) {
 test "a name that runs from right to left doesn't take the minutes with it" {
   check_time_is_readable(each("חוות הגליל 7", "مزرعة 12", "Ab\u{202e}c"))
 }
+
+// Letters and digits of both directions, and every code that changes the direction.
+const turning_characters = "a 7,אم٣\u{61c}\u{200e}\u{200f}\u{202a}\u{202b}\u{202c}\u{202d}\u{202e}\u{2066}\u{2067}\u{2068}\u{2069}"
+
+test "no name changes how the time after it reads" (start: Text, picks: List<u8>) {
+  characters = turning_characters.char_list()
+  end = picks.first_items(6).map(pick => "{characters[Int(pick) % characters.size]}").join("")
+  check_time_is_readable("A{start.first_bytes(8).replace("\n", " ")}{end}")
+}
