@@ -79,10 +79,24 @@ fn Layout.center(self, terrain: Terrain, cell: Size) -> (Int, Int) {
 }
 
 fn caption(address: Place, arrival: Arrival?) -> Text {
+  name = ending_left_to_right(address.name)
   match arrival {
-    some(reached) => "{address.name}, {reached.minutes} min"
-    none => "{address.name}, unreachable"
+    some(reached) => "{name}, {reached.minutes} min"
+    none => "{name}, unreachable"
   }
+}
+
+// A number after a Hebrew or Arabic name would be shown on its left, unless a left-to-right mark
+// comes between them. Codes that force a direction would outlast the mark, so they're left out.
+fn ending_left_to_right(name: Str) -> Text {
+  if name.bytes.is_ascii() { return name }
+  var shown = ""
+  for character in name.chars {
+    if character is '\u{202a}'..='\u{202e}' | '\u{2066}'..='\u{2069}' { continue }
+    shown.push_char(character)
+  }
+
+  shown + "\u{200e}"
 }
 
 fn label(words: Str, spot: Spot, weight: Str) -> Html {
