@@ -53,7 +53,7 @@ For every terrain and places file that's accepted, the search ends without a cra
 
 And of what's done with those times:
 - A cell with a time is put in the band that's its time divided by the band width, capped at the last. A cell with none is put in no band, and is classed as water, a cliff or cut-off land, whichever it is.
-- The code for the table and for the picture is given all the places that were read, and the times from their depots.
+- The code for the table and for the picture is given all the places that were read, and the times from their depots. The picture's is also given the band width and count from the options.
 - The table's rows have each address in order, with the name of the depot that serves it and its minutes, or else "unreachable".
 
 The proofs start from the grid and the places as they were read, and stop at the table's rows and each cell's band.

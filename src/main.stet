@@ -74,6 +74,11 @@ fn run(options: Options) {
     }
   }
 
+  // The picture has the bands that the options ask for.
+  claim before picture.svg(_, _, _, shown) {
+    shown.width == options.band_width and shown.count == options.bands
+  }
+
   terrain_text = read_input(options.terrain.path())
   terrain = terrains.parse(terrain_text) catch e {
     fail Failure.bad_input("{options.terrain}: {e.message()}")
