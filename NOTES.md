@@ -5,6 +5,9 @@
 - **May a courier move diagonally?** Here they may not. A diagonal step wouldn't take whole minutes, and could slip between two cliffs that touch at a corner.
 - **Which band is the last?** The spec caps the band but gives no count. Here the dispatcher may give one, and it's 4 otherwise, which puts the lines at 20, 40 and 60 minutes for bands of 20.
 - **What if a depot is on water or a cliff?** It would have both time zero and no time, so it's refused.
+- **Should an empty cell between tabs be refused?** Here any run of spaces and tabs is one gap, so that columns can be lined up. A spreadsheet's export with empty cells is refused if its rows come out uneven. But if each row has equally many, or a whole row is empty, they vanish with no warning, and the cells after them shift.
+- **Should the colors spread over just the bands that are on the map?** Here they spread over all the bands that were asked for, so that two maps can be compared. If far more are asked for than the map has, its bands look alike, and with over 100, some may share a color.
+- **Should a depot always have its name on the picture?** Here it has only a tooltip if other markers leave no room beside it, as in a town on a large map.
 
 ## Rules that must always hold
 1. A depot is zero minutes from itself.

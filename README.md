@@ -27,7 +27,7 @@ Open tmp/valley.svg in a browser. Squares are depots, circles are addresses, and
 | `-w`, `--band-width MINUTES` | The minutes in each band, 20 by default. |
 | `-n`, `--bands COUNT` | How many bands there are, 4 by default. The last holds all later times. |
 
-It exits with 2 for bad options or input, and with 3 if output couldn't be written. A map of 3,000 by 3,000 cells takes about 3 seconds and 450 MB.
+It exits with 2 for bad options or input, and with 3 if output couldn't be written. A map of 3,000 by 3,000 cells takes about 3 seconds and 450 MB. If it's speckled with water or has hundreds of bands, it can take 1 GB, and make a picture of 300 MB that a browser needs minutes to open.
 
 ## The two files
 
