@@ -1,10 +1,6 @@
 # Notes
 
 ## Open questions about the spec
-- **What does a step cost?** The spec gives minutes "to cross each cell" and speaks of "the cost of that step". Here a step costs the minutes of the cell that it enters, so a depot's own cell is free.
-- **May a courier move diagonally?** Here they may not. A diagonal step wouldn't take whole minutes, and could slip between two cliffs that touch at a corner.
-- **Which band is the last?** The spec caps the band but gives no count. Here the dispatcher may give one, and it's 4 otherwise, which puts the lines at 20, 40 and 60 minutes for bands of 20.
-- **What if a depot is on water or a cliff?** It would have both time zero and no time, so it's refused.
 - **Should an empty cell between tabs be refused?** Here any run of spaces and tabs is one gap, so that columns can be lined up. A spreadsheet's export with empty cells is refused if its rows come out uneven. But if each row has equally many, or a whole row is empty, they vanish with no warning, and the cells after them shift.
 - **Should the colors spread over just the bands that are on the map?** Here they spread over all the bands that were asked for, so that two maps can be compared. If far more are asked for than the map has, its bands look alike, and with over 100, some may share a color.
 - **Should a depot always have its name on the picture?** Here it has only a tooltip if other markers leave no room beside it, as in a town on a large map.
@@ -17,6 +13,10 @@
 5. A cell's band is its time divided by the band width, capped at the last band.
 6. The picture shows each cell in its band's color, with a contour line wherever two bands meet. The whole map is on the page, and each depot, address and route is marked on its own cells. Nearby addresses never hide a depot.
 7. If two depots are equally near, the one that's listed first serves the cell. But no route passes through another depot's cell, which only matters where that cell costs 0.
+8. A step costs the minutes of the cell that it enters, so a depot's own cell is free.
+9. There are no diagonal steps.
+10. There are 4 bands, unless I ask for another count.
+11. A depot on water or a cliff is refused.
 
 ## Other rules
 - Two depots may share a cell, and then the first serves it. Places may share a name.
