@@ -111,6 +111,31 @@ test "each other mistake in a file has its own message" with scenarios {
   })
 }
 
+test "an empty cell that would shift others is refused" with scenarios {
+  with_tool(() => {
+    write_file("marks", "depot 1 1 Mill Yard\naddress 1 2 Hill Farm\n")
+    for (text, place) in [
+      ("1\t\t1\t1\n1\t1\t\t1\n1\t1\t\t1\n", "line 1, cell 2"),
+      ("1\t2\t\r\n \t3\t4\r\n", "line 2, cell 1"),
+      ("1\t1\n\n\t\n1\t1\n5\t5\n", "line 3, cell 1"),
+      ("1 2 3\n1 2\t \t3\n", "line 2, cell 3"),
+    ] {
+      write_file("grid", text)
+      expect run_command("grid marks -o map.svg") == refusal("grid: {place}: this cell is empty")
+      expect read_file("map.svg") is none
+    }
+  })
+}
+
+test "tabs that shift nothing are ignored, as are any in the places file" with scenarios {
+  with_tool(() => {
+    write_file("grid", "  1\t 2 \t~\t\t\n   \n3   14\t5\t\t\n\t\t\t\t\n")
+    write_file("marks", "depot\t\t1\t1\tMill Yard\n\t\naddress\t3\t2\t\tHill Farm\n")
+    expect run_command("grid marks -o map.svg")
+      == CommandResult { stdout: "Address    Depot      Minutes\nHill Farm  Mill Yard       21\n" }
+  })
+}
+
 // The number of shades in the picture that a run with these options saves.
 fn shade_count(options: Str) -> Int {
   expect run_command("grid marks -o map.svg {options}") == CommandResult { stdout: served }
