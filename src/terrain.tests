@@ -48,3 +48,66 @@ test "a grid of any costs reads back as it was written" (cells: [Cell; 24], widt
   terrain = parse(text)
   expect (terrain.width, terrain.height) == (width, 24 / width) and terrain.cells == expected
 }
+
+// A spreadsheet of three columns and four rows. Each of its written cells has a different cost.
+type Sheet { cells: List<Minutes?> }
+
+// The bits of `pattern` say which cells are written.
+fn Sheet.new(pattern: Int) -> Sheet {
+  Sheet { cells: List.filled_by(12, at => if (pattern >> at) & 1 == 1 { at } else { none }) }
+}
+
+fn Sheet.text(self, padding: Str) -> Text {
+  fields = @cells.map(cell => if cell is some(cost) { "{padding}{cost}" } else { "{padding}" })
+  fields.chunks(3).map(row => row.join("\t") + "\n").join("")
+}
+
+// Whether the written cells are a full rectangle at the top left.
+fn Sheet.is_rectangle(self) -> Bool {
+  last = @cells.find_last_where(cell => cell is not none) else return false
+  for at, cell in @cells {
+    if (cell is not none) != (at <= last and at % 3 <= last % 3) { return false }
+  }
+
+  true
+}
+
+// The first empty cell whose loss would move another left or up.
+fn Sheet.first_hole(self) -> Int? {
+  for at, cell in @cells {
+    end = if at % 3 == 0 { 12 } else { at / 3 * 3 + 3 }
+    if cell is none and @cells[at..end].any(later => later is not none) { return at }
+  }
+
+  none
+}
+
+test "every cell of a spreadsheet keeps its column and row, or the sheet is refused" {
+  padding = each("", "  ", "\u{c}")
+  for pattern in 1..4096 {
+    sheet = Sheet(pattern)
+    terrain = parse(sheet.text(padding)) catch _ {
+      expect not sheet.is_rectangle()
+      continue
+    }
+
+    for at, written in sheet.cells {
+      expect terrain.cell_at(at % 3, at / 3).map(cell => terrain.cells[cell])
+        == written.map(cost => Ground.land(cost))
+    }
+  }
+}
+
+test "a spreadsheet's first hole is named, unless a row above it is uneven" {
+  for pattern in 1..4096 {
+    sheet = Sheet(pattern)
+    hole = sheet.first_hole() else continue
+    _ = parse(sheet.text("")) catch e {
+      expect e.message() == "line {hole / 3 + 1}, cell {hole % 3 + 1}: this cell is empty"
+        or (e is :uneven_row(line, _, _) and line <= hole / 3)
+      continue
+    }
+
+    panic("a sheet with a hole was accepted")
+  }
+}
