@@ -1,7 +1,7 @@
 # Notes
 
 ## Open questions about the spec
-- **Should an empty cell between tabs be refused?** Here any run of spaces and tabs is one gap, so that columns can be lined up. A spreadsheet's export with empty cells is refused if its rows come out uneven. But if each row has equally many, or a whole row is empty, they vanish with no warning, and the cells after them shift.
+- **Should two kinds of spreadsheet be refused, though they look like text that's allowed?** In a sheet of one column, an empty cell is saved as an empty line, which is ignored, so the rows below it move up. A cell with a space in it, such as `1 000`, is read as two, which goes unnoticed if each row has equally many. Both break rule 12, but refusing them would refuse empty lines, or spaces and tabs in one row.
 - **Should the colors spread over just the bands that are on the map?** Here they spread over all the bands that were asked for, so that two maps can be compared. If far more are asked for than the map has, its bands look alike, and with over 100, some may share a color.
 - **Should a depot always have its name on the picture?** Here it has only a tooltip if other markers leave no room beside it, as in a town on a large map.
 
@@ -17,6 +17,7 @@
 9. There are no diagonal steps.
 10. There are 4 bands, unless I ask for another count.
 11. A depot on water or a cliff is refused.
+12. In a terrain that's accepted, every cell is in the column and row where my spreadsheet had it.
 
 ## Other rules
 - Two depots may share a cell, and then the first serves it. Places may share a name.

@@ -31,11 +31,13 @@ It exits with 2 for bad options or input, and with 3 if output couldn't be writt
 
 ## The two files
 
-The terrain has a row on each line, with spaces between cells. A cell is the whole minutes that it takes to cross, which may be 0, or `~` for water, or `^` for a cliff. A courier steps up, down, left or right, and pays for each cell that they enter.
+The terrain has a row on each line, with spaces or a tab between cells. A cell is the whole minutes that it takes to cross, which may be 0, or `~` for water, or `^` for a cliff. A courier steps up, down, left or right, and pays for each cell that they enter.
 
     1 1 2 ~ 3
     1 ^ 2 1 3
     1 4 4 ~ 9
+
+Columns may be lined up with spaces, but not with runs of tabs. A tab with nothing but spaces between it and the tab before it, or the start of its line, marks an empty cell, as in a file from a spreadsheet. An empty cell is refused if a written one follows it on its line, and so is a line of empty cells that has a row anywhere after it. Tabs after a row's last cell or after the last row are ignored, as are lines that are empty or only spaces.
 
 The places file has a column, a row and a name for each depot and address. Columns and rows count from 1 at the top left. A line that begins with `#` is a comment.
 
@@ -60,7 +62,7 @@ The proofs start from the grid and the places as they were read, and stop at the
 
 ## What's only tested or checked
 
-- Reading the files and options is tested: that good ones are accepted, and that the costs, names and positions are the ones written. It's only proved that an accepted terrain is a rectangle whose costs can't overflow, and that accepted places are on the map, with at least one depot and every depot on land.
+- Reading the files and options is tested: that good ones are accepted, and that the costs, names and positions are the ones written. Every way to leave cells blank in a spreadsheet of 3 by 4 is tested to keep each cell in its place or be refused. It's only proved that an accepted terrain is a rectangle whose costs can't overflow, and that accepted places are on the map, with at least one depot and every depot on land.
 - Lining up and printing the table are tested, by comparing the whole command with a slow model on generated maps.
 - Drawing is tested. The tests read the saved SVG back, work out where each shape lands on the page, and compare that with the model, at four sizes of cell. They check that:
   - nothing is cut off, and the center of each cell has its band's color or an unreachable one;

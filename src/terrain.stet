@@ -21,6 +21,7 @@ pub spec fn total_cost(cells: [Ground]) -> Int {
 pub type TerrainError =
   | empty
   | bad_cell(line: Int, column: Int)
+  | empty_cell(line: Int, column: Int)
   | uneven_row(line: Int, found: Int, expected: Int)
   | too_costly(line: Int)
 
@@ -29,6 +30,7 @@ pub fn TerrainError.message(self) -> Text {
     :empty => "the terrain has no cells"
     :bad_cell(line, column) =>
       "line {line}, cell {column}: expected whole minutes, ~ for water or ^ for a cliff"
+    :empty_cell(line, column) => "line {line}, cell {column}: this cell is empty"
     :uneven_row(line, found, expected) =>
       "line {line}: this row has {found.with_noun("cell", "cells")}, but the first has {expected}"
     :too_costly(line) => "line {line}: the costs add up to more than {Int.max_value()} minutes"
@@ -37,26 +39,41 @@ pub fn TerrainError.message(self) -> Text {
 
 // Reads a row from each line that isn't blank. There are no comments, since people write # for a
 // wall, and a row that began with one would vanish.
+//
+// A spreadsheet ends each cell with a tab, even an empty one. Skipping that cell would shift the
+// rest of its row left, and skipping a row of them would shift the later rows up.
 pub fn parse(text: Str) -> Terrain {
   var cells = List<Ground>(), width: Size = 0, height: Size = 0, total = 0
+  var first_empty_row: Int? = none
   for index, row in text.lines() {
     invariant total == total_cost(cells)
 
-    if row.is_blank() { continue }
     line = index + 1
-    var found: Size = 0
-    for word in row.words() {
+    if row.is_blank() {
+      if row.has('\t') and first_empty_row is none { first_empty_row = line }
+      continue
+    }
+
+    if first_empty_row is some(above) { fail TerrainError.empty_cell(above, 1) }
+    var found: Size = 0, follows_empty_cell = false
+    for field in row.split('\t') {
       invariant total == total_cost(cells)
 
-      found += 1
-      ground = parse_ground(word, line, found)
+      if field.trim().is_empty() { follows_empty_cell = true }
+      for word in field.words() {
+        invariant total == total_cost(cells)
 
-      // A quickest route crosses no cell twice, so if the total fits, every travel time does.
-      if ground is :land(cost) {
-        total = total.checked_add(cost) else fail TerrainError.too_costly(line)
+        found += 1
+        if follows_empty_cell { fail TerrainError.empty_cell(line, found) }
+        ground = parse_ground(word, line, found)
+
+        // A quickest route crosses no cell twice, so if the total fits, every travel time does.
+        if ground is :land(cost) {
+          total = total.checked_add(cost) else fail TerrainError.too_costly(line)
+        }
+
+        cells.push(ground)
       }
-
-      cells.push(ground)
     }
 
     if height == 0 { width = found }

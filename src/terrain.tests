@@ -11,6 +11,12 @@ expect parse("1 2\n\n3 {each("-1", "+1", "1.5", "x", "#", "1,2", "~~")}") fails 
 expect parse("1 2\n3\n") fails :uneven_row(2, 1, 2)
 expect parse("1 2\n3 4 5\n") fails :uneven_row(2, 3, 2)
 
+// Of two mistakes, the earlier is named.
+expect parse("1\t\tx") fails :empty_cell(1, 2)
+expect parse("x\t\t1") fails :bad_cell(1, 1)
+expect parse("\n \t \n\t\n\nx") fails :empty_cell(2, 1)
+expect parse("\t\n\t\t\n") fails :empty
+
 test "costs may be as large as can be added up" {
   expect parse("9223372036854775806 1").cells.size == 2
   expect parse("9223372036854775807\n1") fails :too_costly(2)
