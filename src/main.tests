@@ -294,3 +294,30 @@ test "a name in capitals doesn't cover the next marker" with scenarios {
     expect not texts.any(text => text.frame().overlaps(farm.frame()))
   })
 }
+
+test "a depot in a town has its name on the picture" with scenarios {
+  with_tool(() => {
+    write_file("grid", "{"1 ".repeat(100)}\n".repeat(5))
+    write_file(
+      "marks",
+      """
+        depot 50 3 Mill Yard
+        address 48 2 Bakery
+        address 52 2 Chapel
+        address 48 4 Forge
+        address 52 4 School
+        """,
+    )
+
+    expect run_command("grid marks -o map.svg").stdout.lines() == [
+      "Address  Depot      Minutes",
+      "Bakery   Mill Yard        3",
+      "Chapel   Mill Yard        3",
+      "Forge    Mill Yard        3",
+      "School   Mill Yard        3",
+    ]
+
+    page = svg_reader.read(read_file("map.svg") else panic("no picture was saved"))
+    expect page.shapes.any(shape => shape.kind is :text and shape.words == "Mill Yard")
+  })
+}
