@@ -1,0 +1,127 @@
+// Generated towns, where places crowd each other, and the labels that their pictures have to show.
+import ./bands { Bands }
+import ./picture
+import ./places { Place, Places }
+import ./svg_reader { Frame, Page, Shape }
+import ./terrain as terrains
+import ./travel
+import ./typesetting
+
+const town_columns = 30
+const town_rows = 12
+
+// These give cells of 33, 13, 10 and 4 pixels.
+table Plain | columns: Size {
+  small     | 30
+  medium    | 75
+  large     | 100
+  huge      | 260
+}
+
+type Side = left | middle | right
+type Spacing = Int where 1 <= it <= 7
+
+// There's a house on every `spacing`th cell, and each pick chooses a depot's cell.
+data Town { plain: Plain, side: Side, spacing: Spacing, depot_picks: [u16; 8] }
+
+fn Town.cell(self, pick: Int) -> Size {
+  first_column = (@plain.columns - town_columns) * Int(@side) / 2
+  Size(pick / town_columns % town_rows * @plain.columns + first_column + pick % town_columns)
+}
+
+fn Town.houses(self) -> List<Place> {
+  List.filled_by(town_columns * town_rows / @spacing, at => Place {
+    name: "A{at}",
+    cell: @cell(at * @spacing),
+  })
+}
+
+fn Town.page(self, depot_names: [Text], addresses: List<Place>) -> Page {
+  terrain = terrains.parse("{"1 ".repeat(@plain.columns)}\n".repeat(town_rows))
+  depots = List.filled_by(depot_names.size, at => Place {
+    name: depot_names[at],
+    cell: @cell(Int(@depot_picks[at])),
+  })
+
+  arrivals = travel.arrivals(terrain, depots.map(depot => depot.cell))
+  bands = Bands { width: 20, count: 1 }
+  svg_reader.read(picture.svg(terrain, Places { depots, addresses }, arrivals, bands))
+}
+
+fn label_of(page: Page, name: Str) -> Shape? {
+  page.shapes.first_where(shape => shape.kind is :text and shape.words == name)
+}
+
+// The spots on the page beside a depot that are clear of these shapes. Each has a few pixels to
+// spare, for the label's halo and a wider font.
+fn clear_spots(page: Page, depot: Shape, obstacles: [Shape]) -> List<Frame> {
+  (x, y) = depot.frame().center()
+  width = typesetting.width(depot.words, 13)
+  frames = obstacles.map(shape => shape.frame()).filter(frame => frame != depot.frame())
+  var spots = List<Frame>()
+  for middle in [y - 16, y, y + 16] {
+    for left in [x + 10, x - 10 - width] {
+      spot = Frame { left, top: middle - 6, right: left + width, bottom: middle + 6 }
+      padded = Frame {
+        left: left - 11,
+        top: middle - 12,
+        right: spot.right + 11,
+        bottom: middle + 12,
+      }
+
+      if page.frame.contains(padded) and not frames.any(frame => frame.overlaps(padded)) {
+        spots.push(spot)
+      }
+    }
+  }
+
+  spots
+}
+
+fn check_labels(page: Page, depot_names: [Text]) {
+  of_depots = page.shapes.filter(shape => depot_names.has(shape.words))
+  circles = page.shapes.filter(shape => shape.kind is :circle)
+  for depot in of_depots.filter(shape => shape.kind is :rect) {
+    others = of_depots.filter(shape => shape.words != depot.words)
+    label = label_of(page, depot.words) else {
+      expect clear_spots(page, depot, others).is_empty()
+      continue
+    }
+
+    expect label.outline.any(side => side.distance_to(depot.frame().center()) < 20)
+    if circles.any(circle => circle.frame().overlaps(label.frame())) {
+      expect clear_spots(page, depot, others + circles).is_empty()
+    }
+  }
+
+  // Only a depot's label touches anything, and then it's on top of a circle and stands out from it.
+  marks = page.shapes.filter(shape => shape.words != "")
+  frames = marks.map(mark => mark.frame())
+  for at, label in marks {
+    if label.kind is not :text { continue }
+    expect page.frame.contains(frames[at])
+    for other, mark in marks {
+      if other == at or not frames[other].overlaps(frames[at]) { continue }
+      expect depot_names.has(label.words) and mark.kind is :circle and other < at
+      expect label.attributes["fill"] == "black" and label.attributes["stroke"] == "white"
+      expect label.line_width >= 6 and label.attributes["stroke-opacity"] == "1"
+      expect label.attributes["paint-order"] == "stroke"
+    }
+  }
+}
+
+type DepotCount = Int where 1 <= it <= 8
+
+test "only other depots or the page's edge keep a depot from being named" (
+  town: Town,
+  count: DepotCount,
+) {
+  names = List.filled_by(count, at => "D{at}")
+  check_labels(town.page(names, town.houses()), names)
+}
+
+test "addresses never cost the only depot its name, however long it is" (town: Town, length: u8) {
+  name = "D".repeat(Int(length) / 2 + 1)
+  expect (label_of(town.page([name], town.houses()), name) is none)
+    == (label_of(town.page([name], []), name) is none)
+}
