@@ -12,33 +12,68 @@ const block_size = 4
 pub data Spot { x: Int, y: Int, anchor: Anchor }
 pub type Anchor = start | end
 
-// Keeps track of which blocks of a page's area are taken.
-pub type Board { width: Int, taken: Set<(Int, Int)> = Set() }
+// A spot, and how far its label reaches.
+data Room { spot: Spot, left: Int, right: Int }
+
+// Keeps track of which blocks of a page's area are taken, and which of those hold a depot's square
+// or label.
+pub type Board {
+  width: Int,
+  taken: Set<(Int, Int)> = Set(),
+  taken_by_depots: Set<(Int, Int)> = Set(),
+}
+
+pub type Owner = depot | address
 
 pub fn Board.new(width: Int) -> Board { Board { width } }
 
-pub fn Board.add_marker(edit self, x: Int, y: Int) {
-  @taken.extend(blocks(x - marker_radius, x + marker_radius, y))
+pub fn Board.add_marker(edit self, owner: Owner, x: Int, y: Int) {
+  @fill(owner, blocks(x - marker_radius, x + marker_radius, y))
 }
 
-// Takes a free spot beside the marker at (x, y), or returns none if there isn't one. It tries the
-// side with more room first.
-pub fn Board.place(edit self, words: Str, x: Int, y: Int) -> Spot? {
+// Takes a free spot beside the marker at (x, y), or returns none if there isn't one.
+pub fn Board.place(edit self, owner: Owner, words: Str, x: Int, y: Int) -> Spot? {
+  rooms = @rooms_beside(words, x, y, margin: 0)
+  room = try rooms.first_where(room => not room.blocks().any(block => @taken.has(block)))
+  @fill(owner, room.blocks())
+  room.spot
+}
+
+// For a depot that found no free spot, takes the one that covers the least of the addresses. It may
+// reach into the page's margin. Returns none if every spot is off the page or on another depot's
+// square or label.
+pub fn Board.place_over_addresses(edit self, words: Str, x: Int, y: Int, margin: Int) -> Spot? {
+  rooms = @rooms_beside(words, x, y, margin)
+    .filter(room => not room.blocks().any(block => @taken_by_depots.has(block)))
+  room = try rooms.min_by(room => room.blocks().count(block => @taken.has(block)))
+  @fill(:depot, room.blocks())
+  room.spot
+}
+
+fn Board.fill(edit self, owner: Owner, touched: [(Int, Int)]) {
+  @taken.extend(touched)
+  if owner is :depot { @taken_by_depots.extend(touched) }
+}
+
+// Where a label fits within `margin` of the board's sides. The side with more room comes first.
+fn Board.rooms_beside(self, words: Str, x: Int, y: Int, margin: Int) -> List<Room> {
   length = words.char_list().sum(character_width)
   anchors: [Anchor; 2] = if x < @width / 2 { [:start, :end] } else { [:end, :start] }
+  var rooms = List<Room>()
   for middle in [y, y - line_height, y + line_height] {
     for anchor in anchors {
       left = if anchor is :start { x + distance } else { x - distance - length }
-      if left < 0 or left + length > @width { continue }
-      wanted = blocks(left, left + length, middle)
-      if wanted.any(block => @taken.has(block)) { continue }
-      @taken.extend(wanted)
-      return Spot { x: if anchor is :start { left } else { left + length }, y: middle, anchor }
+      right = left + length
+      if left < -margin or right > @width + margin { continue }
+      spot = Spot { x: if anchor is :start { left } else { right }, y: middle, anchor }
+      rooms.push(Room { spot, left, right })
     }
   }
 
-  none
+  rooms
 }
+
+fn Room.blocks(self) -> List<(Int, Int)> { blocks(@left, @right, @spot.y) }
 
 // The viewer chooses the font, so this is a generous guess. It's enough for bold Arial at 13
 // pixels.

@@ -2,19 +2,40 @@ import ./typesetting
 
 test "labels of one spot take the places around it, until there's no room" {
   var board = Board.new(400)
-  board.add_marker(100, 50)
-  expect board.place("Farm", 100, 50) == Spot { x: 110, y: 50, anchor: :start }
-  expect board.place("Farm", 100, 50) == Spot { x: 90, y: 50, anchor: :end }
-  expect board.place("Farm", 100, 50) == Spot { x: 110, y: 34, anchor: :start }
-  for _ in 0..3 { expect board.place("Farm", 100, 50) is not none }
-  expect board.place("Farm", 100, 50) is none
+  board.add_marker(:address, 100, 50)
+  expect board.place(:address, "Farm", 100, 50) == Spot { x: 110, y: 50, anchor: :start }
+  expect board.place(:address, "Farm", 100, 50) == Spot { x: 90, y: 50, anchor: :end }
+  expect board.place(:address, "Farm", 100, 50) == Spot { x: 110, y: 34, anchor: :start }
+  for _ in 0..3 { expect board.place(:address, "Farm", 100, 50) is not none }
+  expect board.place(:address, "Farm", 100, 50) is none
 }
 
 test "a label keeps off other markers and stays on the page" {
   var board = Board.new(400)
-  board.add_marker(40, 50)
-  expect board.place("Farm", 5, 50) == Spot { x: 15, y: 34, anchor: :start }
-  expect board.place("Farm", 395, 50) == Spot { x: 385, y: 50, anchor: :end }
+  board.add_marker(:address, 40, 50)
+  expect board.place(:address, "Farm", 5, 50) == Spot { x: 15, y: 34, anchor: :start }
+  expect board.place(:address, "Farm", 395, 50) == Spot { x: 385, y: 50, anchor: :end }
+}
+
+test "a depot's label covers as little of the addresses as it can, and never a depot's label" {
+  var board = Board.new(400)
+  for y in [34, 50, 66] {
+    for x in [60, 80, 120] { board.add_marker(:address, x, y) }
+  }
+
+  board.add_marker(:address, 140, 50)
+  expect board.place(:depot, "Yard", 100, 50) is none
+  spots = List.filled_by(7, _ => board.place_over_addresses("Yard", 100, 50, 0))
+  expect spots[0] == Spot { x: 110, y: 34, anchor: :start }
+  expect Set.of(spots[..6].filter_map(spot => spot)).size == 6 and spots[6] is none
+}
+
+test "a depot's label may reach the page's edge, and no further" {
+  // The label is 35 pixels long, so on the right it ends at 65.
+  var board = Board.new(41)
+  expect board.place(:depot, "Yard", 20, 50) is none
+  expect board.place_over_addresses("Yard", 20, 50, 23) is none
+  expect board.place_over_addresses("Yard", 20, 50, 24) == Spot { x: 30, y: 50, anchor: :start }
 }
 
 // With a marker at the page's edge, there's only one side for the label, and it's a pixel too
@@ -22,8 +43,8 @@ test "a label keeps off other markers and stays on the page" {
 fn check_gets_its_room(name: Str) {
   room = typesetting.width(name, 13).ceil().to_int() else panic("a width is finite")
   var tight = Board.new(distance + room - 1), roomy = Board.new(distance + 3 * room)
-  expect tight.place(name, 0, 50) is none
-  expect roomy.place(name, 0, 50) is not none
+  expect tight.place(:address, name, 0, 50) is none
+  expect roomy.place(:address, name, 0, 50) is not none
 }
 
 test "a label takes at least the room that each of its characters needs" {

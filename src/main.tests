@@ -295,6 +295,17 @@ test "a name in capitals doesn't cover the next marker" with scenarios {
   })
 }
 
+test "a depot's name may run into the margin, but not off the page" with scenarios {
+  // The depot's center is 556 pixels from the page's left edge, and 492 from its right.
+  with_tool(() => {
+    for (length, is_shown) in [(49, true), (50, false)] {
+      name = "D".repeat(length)
+      page = picture_of_plain(125, "depot 67 4 {name}")
+      expect page.shapes.any(shape => shape.kind is :text and shape.words == name) == is_shown
+    }
+  })
+}
+
 test "a depot in a town has its name on the picture" with scenarios {
   with_tool(() => {
     write_file("grid", "{"1 ".repeat(100)}\n".repeat(5))

@@ -5,25 +5,46 @@ import ./places { Place, Places }
 import ./terrain { Terrain }
 import ./travel { Arrival }
 
-// The pixels that a cell takes up, and the width that labels have to stay in.
-pub data Layout { cell_size: Int, width: Int }
+// The pixels that a cell takes up, the width that labels are laid out in, and the page's margin on
+// each side of that.
+pub data Layout { cell_size: Int, width: Int, margin: Int }
 
 pub fn draw(terrain: Terrain, places: Places, arrivals: [Arrival?], layout: Layout) -> Html {
   var board = Board.new(layout.width), texts = List<Html>()
-  for place in places.depots + places.addresses {
-    (x, y) = layout.center(terrain, place.cell)
-    board.add_marker(x, y)
+  for depot in places.depots {
+    (x, y) = layout.center(terrain, depot.cell)
+    board.add_marker(:depot, x, y)
+  }
+
+  for address in places.addresses {
+    (x, y) = layout.center(terrain, address.cell)
+    board.add_marker(:address, x, y)
   }
 
   // Depots get the first choice of room. Every marker has a tooltip, in case its label finds none.
-  var squares = List<Html>()
+  var squares = List<Html>(), crowded = List<Place>()
   for depot in places.depots {
     (x, y) = layout.center(terrain, depot.cell)
     tooltip: Html = "<title>{depot.name}</title>"
     squares.push(
       "<rect x=\"{x - 6}\" y=\"{y - 6}\" width=\"12\" height=\"12\" stroke=\"white\">{tooltip}</rect>\n"
     )
-    if board.place(depot.name, x, y) is some(spot) { texts.push(label(depot.name, spot, "bold")) }
+    match board.place(:depot, depot.name, x, y) {
+      some(spot) => texts.push(label(depot.name, spot, "bold"))
+      none => crowded.push(depot)
+    }
+  }
+
+  // These wait for the other depots, so that they can't take the only free room of one. They get a
+  // wide, solid halo to be read among circles, whose tooltips still work through it.
+  var texts_over_circles = List<Html>()
+  for depot in crowded {
+    (x, y) = layout.center(terrain, depot.cell)
+    spot = board.place_over_addresses(depot.name, x, y, layout.margin) else continue
+    text = label(depot.name, spot, "bold")
+    texts_over_circles.push(
+      "<g stroke-opacity=\"1\" stroke-width=\"6\" pointer-events=\"none\">\n{text}</g>\n"
+    )
   }
 
   // Circles go under the squares, so that a town's addresses can't hide its depot. One that's on a
@@ -38,7 +59,7 @@ pub fn draw(terrain: Terrain, places: Places, arrivals: [Arrival?], layout: Layo
     circles.push(
       "<circle cx=\"{x}\" cy=\"{y}\" r=\"4\" fill=\"white\" stroke=\"black\">{tooltip}</circle>\n"
     )
-    if board.place(words, x, y) is some(spot) { texts.push(label(words, spot, "normal")) }
+    if board.place(:address, words, x, y) is some(spot) { texts.push(label(words, spot, "normal")) }
   }
 
   """
@@ -46,7 +67,7 @@ pub fn draw(terrain: Terrain, places: Places, arrivals: [Arrival?], layout: Layo
     <g stroke-width="1.5">
     {circles_below}{squares}{circles_above}</g>
     <g font-size="13" stroke="white" stroke-opacity="0.85" stroke-width="3" stroke-linejoin="round" paint-order="stroke">
-    {texts}</g>
+    {texts_over_circles}{texts}</g>
 
     """
 }

@@ -3,11 +3,11 @@ import ./terrain as terrains
 import ./travel
 import ./typesetting
 
-fn drawn(marks: Str) -> Text {
-  terrain = terrains.parse("1 9 1 ~\n1 1 1 ~")
+fn drawn(marks: Str, grid: Str = "1 9 1 ~\n1 1 1 ~") -> Text {
+  terrain = terrains.parse(grid)
   places = place_lists.parse(marks, terrain)
   arrivals = travel.arrivals(terrain, places.depots.map(depot => depot.cell))
-  draw(terrain, places, arrivals, Layout { cell_size: 10, width: 400 }).xml()
+  draw(terrain, places, arrivals, Layout { cell_size: 10, width: 400, margin: 24 }).xml()
 }
 
 test "places are marked on their cells, with their names and times" {
@@ -25,6 +25,15 @@ test "a place in a crowd keeps its marker and tooltip" {
   markup = drawn("depot 1 1 Yard" + "\naddress 1 1 Flat".repeat(9))
   expect markup.count("<title>Flat, 0 min</title></circle>") == 9
   expect markup.count("Flat, 0 min</text>") == 2 and markup.contains(">Yard</text>")
+}
+
+test "a crowded depot leaves a later one its only free room" {
+  // The spot that Yard would like best overlaps the one free spot of Dock, between the two.
+  houses = ["3 1", "3 3", "3 5", "5 1", "5 5", "11 1", "11 3", "11 5"]
+  marks = "depot 1 3 Yard\ndepot 9 3 Dock" + houses.map(house => "\naddress {house} A").join("")
+  markup = drawn(marks, "{"1 ".repeat(11)}\n".repeat(5))
+  expect markup.contains(`<text x="75" y="29" text-anchor="end" font-weight="bold">Dock<`)
+  expect markup.contains(">Yard</text>")
 }
 
 test "a route leads to the depot, or to the route that it joins" {

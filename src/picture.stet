@@ -27,8 +27,8 @@ pub fn svg(terrain: Terrain, places: Places, arrivals: [Arrival?], bands: Bands)
   content_width = max(terrain.width * cell_size, min_content_width)
   key = legend.draw(shades, bands, content_width)
   map_top = margin + title_height + key.height + margin / 2
-  marks =
-    markers.draw(terrain, places, arrivals, markers.Layout { cell_size, width: content_width })
+  layout = markers.Layout { cell_size, width: content_width, margin }
+  marks = markers.draw(terrain, places, arrivals, layout)
 
   width = content_width + 2 * margin
   height = map_top + terrain.height * cell_size + margin

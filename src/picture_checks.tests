@@ -214,7 +214,7 @@ fn legend_words(shade: Shade, job: Job) -> Text {
 }
 
 // Each text is black on a white page, large enough to read, and clear of the other texts, the
-// markers and the swatches.
+// markers and the swatches. But a depot's label may be painted over addresses' circles.
 fn View.check_nothing_hides_text(self) {
   expect color_at(@page.shapes, (1, 1)) == "white"
 
@@ -226,6 +226,10 @@ fn View.check_nothing_hides_text(self) {
 
     // A halo is behind.
     expect shape.line_width == 0 or shape.attributes["paint-order"] == "stroke"
-    expect frames.count(frame => frame.overlaps(frames[at])) == 1
+    names_depot = small.any(marker => marker.kind is :rect and marker.words == shape.words)
+    for other, frame in frames {
+      if other == at or not frame.overlaps(frames[at]) { continue }
+      expect names_depot and small[other].kind is :circle and other < at
+    }
   }
 }

@@ -20,7 +20,7 @@ pub data Shape {
 const known_attributes = """
   xmlns viewBox transform x y width height rx cx cy r d fill paint-order font-family font-size
   font-weight text-anchor stroke stroke-width stroke-opacity stroke-dasharray stroke-linecap
-  stroke-linejoin
+  stroke-linejoin pointer-events
   """
 
 const default_attributes =

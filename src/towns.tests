@@ -106,6 +106,7 @@ fn check_labels(page: Page, depot_names: [Text]) {
       expect label.attributes["fill"] == "black" and label.attributes["stroke"] == "white"
       expect label.line_width >= 6 and label.attributes["stroke-opacity"] == "1"
       expect label.attributes["paint-order"] == "stroke"
+      expect label.attributes["pointer-events"] == "none"  // The circle's tooltip still works.
     }
   }
 }

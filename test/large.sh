@@ -40,3 +40,15 @@ expect_row 'End Start 500499'
 expect_row 'Ledge - unreachable'
 expect_shades 5
 [ "$(wc -l < table)" -eq 10003 ]
+
+# A hundred towns, each with a depot in the middle of 30 addresses.
+awk 'BEGIN {
+  for (town = 0; town < 100; town++) {
+    x = town % 10 * 100 + 50; y = int(town / 10) * 100 + 50
+    print "depot", x, y, "Town", town
+    for (n = 0; n < 30; n++) print "address", x + n % 6 * 2 - 5, y + int(n / 6) * 2 - 4, "No", n
+  }
+}' > places
+"$PROGRAM" plain places -o map.svg > table
+named=$(grep -c '>Town [0-9]*</text>' map.svg || true)
+[ "$named" = 100 ] || { echo "expected 100 depots to be named, but got $named"; exit 1; }
