@@ -165,6 +165,35 @@ test "by default the lines are at 20, 40 and 60 minutes" with scenarios {
   })
 }
 
+// The colors of the regions in the picture of this terrain, which has a depot in its first cell.
+fn region_colors(terrain: Str, options: Str) -> List<Text> {
+  write_file("grid", terrain)
+  write_file("marks", "depot 1 1 Mill Yard\naddress 4 1 Hill Farm")
+  expect run_command("grid marks -o map.svg {options}").exit_code == 0
+  page = svg_reader.read(read_file("map.svg") else panic("no picture was saved"))
+  paths = page.shapes.filter(shape => shape.kind is :path)
+  paths.map(path => path.attributes["fill"]).filter(fill => fill != "none")
+}
+
+test "with many bands asked for, the colors spread over those on the map" with scenarios {
+  with_tool(() => {
+    for (terrain, minutes) in [("1 20 20 20", "60"), ("1 20 5000 20", "5040")] {
+      expect region_colors(terrain, "-n 1000") == ["#fff3b8", "#fdbb63", "#ec7263", "#a04a86"]
+      expect run_command("grid marks -o map.svg -n 1000").stdout
+        == "Address    Depot      Minutes\nHill Farm  Mill Yard  {minutes.pad_start(7)}\n"
+    }
+
+    expect region_colors("1 20 20 20", "-n 11") == ["#fff3b8", "#fdbb63", "#ec7263", "#a04a86"]
+  })
+}
+
+test "with up to 10 bands asked for, a band's color doesn't depend on the map" with scenarios {
+  with_tool(() => {
+    expect region_colors("1 20 20 20", "-n 10") == ["#fff3b8", "#fee2a2", "#fed087", "#fdbb63"]
+    expect region_colors("1 40 20 60", "-n 10") == ["#fff3b8", "#fed087", "#fdbb63", "#ec7263"]
+  })
+}
+
 test "the largest time that a terrain allows is printed and drawn" with scenarios {
   with_tool(() => {
     write_file("grid", "0 9223372036854775807")
