@@ -1,5 +1,6 @@
 // A whole run's inputs, made from a sample, and what the model says that its map should show.
 import ./bands { Bands, Shade }
+import ./palette
 import ./samples { Sample, Tile }
 
 // Columns and rows of water that lie to the left of the sample and above it. They make a map large
@@ -37,7 +38,6 @@ pub fn Job.example(sea: Sea) -> Job {
 
 pub fn Job.columns(self) -> Int { @sea.columns + @sample.width }
 pub fn Job.rows(self) -> Int { @sea.rows + @sample.height }
-pub fn Job.bands(self) -> Bands { Bands { width: @band_width, count: @band_count } }
 
 // Up to eight of the sample's cells, which may repeat.
 pub fn Job.addresses(self) -> List<Size> {
@@ -78,4 +78,22 @@ pub fn Job.shades(self) -> List<Shade> {
     (none, :cliff) => :cliff
     (none, _) => :cut_off
   })
+}
+
+// With over 10 bands asked for, the k on the map take the colors that asking for k would give.
+pub fn Job.color(self, shade: Shade) -> Text {
+  match shade {
+    :band(index) if @band_count <= 10 => band_color(index, @band_count)
+    :band(index) => {
+      on_map = Set.of(@shades()).filter_map(other => if other is :band(at) { at } else { none })
+      band_color(on_map.count(other => other < index), on_map.size)
+    }
+    :cut_off => "#dcdfe2"
+    :water => "#a5d2ea"
+    :cliff => "#666c74"
+  }
+}
+
+fn band_color(position: Int, count: Int) -> Text {
+  palette.hex(palette.fill(:band(position), Bands { width: 1, count }))
 }

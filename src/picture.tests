@@ -1,3 +1,4 @@
+import ./bands { Positive }
 import ./jobs { Few }
 import ./path_reader
 import ./samples { Sample }
@@ -60,4 +61,36 @@ test "the legend lists just the shades that are on the map" {
   texts = picture.lines().filter(element => element.starts_with("<text"))
   expect texts[1..].map(element => "{(element.cut('>').1 else "").trim_suffix("</text>")}")
     == ["0–19 min", "40–59 min", "Unreachable: cut off", "Unreachable: cliff"]
+}
+
+// The luminance of a color as it's saved, such as #ff8000.
+fn luminance(color: Str) -> F64 {
+  [red, green, blue] = [1, 3, 5].map(at => {
+    level = F64(color[at..at + 2].parse_digits(16) else panic("not a color")) / 255
+    ((level + 0.055) / 1.055).pow(2.4)
+  }) else panic("there are three channels")
+
+  0.2126 * red + 0.7152 * green + 0.0722 * blue
+}
+
+// Draws a road whose cells have these costs, in bands of a minute.
+fn check_bands_are_apart(costs: [Int], count: Positive) {
+  terrain = terrains.parse(costs.map(cost => "{cost}").join(" "))
+  picture = svg(terrain, unmarked, travel.arrivals(terrain, [0]), Bands { width: 1, count })
+  regions = picture.lines().filter(element => element.starts_with("<path fill"))
+  swatches = picture.lines().filter(element => element.starts_with("<rect x"))
+  colors = swatches.map(swatch => attribute(swatch, "fill"))
+  expect regions.map(region => attribute(region, "fill")) == colors
+  for at in 1..colors.size { expect luminance(colors[at]) < luminance(colors[at - 1]) }
+}
+
+test "each number of bands up to 100 in the legend gets darker with every band" {
+  for size in 1..=100 { check_bands_are_apart(List.filled(size, 1), 1000) }
+}
+
+test "later bands are darker, however many are asked for or skipped" (
+  costs: List<u16>,
+  count: Positive,
+) {
+  check_bands_are_apart([1] + costs.first_items(99).map(cost => Int(cost)), count)
 }

@@ -2,7 +2,6 @@
 // layout, and find the map by where its shades land on the page.
 import ./bands { Shade }
 import ./jobs { Job }
-import ./palette
 import ./path_reader { Point, Segment, distance }
 import ./svg_reader { Frame, Kind, Page, Shape, color_at }
 
@@ -65,9 +64,7 @@ fn View.check_layout(self) {
 // Each cell's center shows its shade. Only what has a tooltip, a text or a route may cover it.
 fn View.check_shades(self) {
   solid = @page.shapes.filter(shape => shape.words == "" and shape.attributes["fill"] != "none")
-  for cell, shade in @job.shades() {
-    expect color_at(solid, @center(cell)) == palette.hex(palette.fill(shade, @job.bands()))
-  }
+  for cell, shade in @job.shades() { expect color_at(solid, @center(cell)) == @job.color(shade) }
 }
 
 // The way from a cell to the next crosses a line exactly if their shades differ. The line is crisp,
@@ -189,9 +186,7 @@ fn View.check_legend(self) {
   var shades = @job.shades()
   if @job.sea is not :absent { shades.push(:water) }
   for shade in shades {
-    expected.push_unique(
-      (palette.hex(palette.fill(shade, @job.bands())), legend_words(shade, @job))
-    )
+    expected.push_unique((@job.color(shade), legend_words(shade, @job)))
   }
 
   expect entries.sorted() == expected.sorted()
