@@ -2,7 +2,6 @@
 
 ## Open questions about the spec
 - **Should two kinds of spreadsheet be refused, though they look like text that's allowed?** In a sheet of one column, an empty cell is saved as an empty line, which is ignored, so the rows below it move up. A cell with a space in it, such as `1 000`, is read as two, which goes unnoticed if each row has equally many. Both break rule 12, but refusing them would refuse empty lines, or spaces and tabs in one row.
-- **Should the colors spread over just the bands that are on the map?** Here they spread over all the bands that were asked for, so that two maps can be compared. If far more are asked for than the map has, its bands look alike, and with over 100, some may share a color.
 
 ## Rules that must always hold
 1. A depot is zero minutes from itself.
@@ -18,13 +17,14 @@
 11. A depot on water or a cliff is refused.
 12. In a terrain that's accepted, every cell is in the column and row where my spreadsheet had it.
 13. Addresses, however many, never leave a map's only depot without the name that it would have had without them.
+14. Where the legend lists up to 100 bands, each has its own color, and later ones are darker.
 
 ## Other rules
 - Two depots may share a cell, and then the first serves it. Places may share a name.
 - A line of either file may end with LF, CR LF or CR.
 - An address may be on water or a cliff. It's reported as unreachable.
 - A terrain is refused if its costs add up to more than 2^63 - 1 minutes, so that no time can overflow.
-- The legend lists only the bands that are on the map. A band's color depends on its index and the number of bands, and not on the terrain.
+- The legend lists only the bands that are on the map.
 - A cell is drawn from 4 to 64 pixels wide, so a map of more than 250 cells a side makes a picture that scrolls.
 - A label has six spots to choose from: left or right of its marker, and level with it or a line above or below. Its length is a generous guess, since the viewer chooses the font.
 - A depot's label takes a free spot if there is one. Otherwise, once the other depots have taken theirs, it takes the spot that covers the least of the addresses' circles, with a solid white halo, and may run into the page's margin. It's left off only if each spot would run off the page, or over another depot's square or label.

@@ -27,6 +27,8 @@ Open tmp/valley.svg in a browser. Squares are depots, circles are addresses, and
 | `-w`, `--band-width MINUTES` | The minutes in each band, 20 by default. |
 | `-n`, `--bands COUNT` | How many bands there are, 4 by default. The last holds all later times. |
 
+With 10 or fewer bands asked for, a band has the same color on every map, so two maps can be compared. With more, the colors spread over just the bands that are on the map: if there are k of those, they take the colors of `-n k`, in order.
+
 It exits with 2 for bad options or input, and with 3 if output couldn't be written. A map of 3,000 by 3,000 cells takes about 3 seconds and 450 MB. If it's speckled with water or has hundreds of bands, it can take 1 GB, and make a picture of 300 MB that a browser needs minutes to open.
 
 ## The two files
@@ -71,6 +73,6 @@ The proofs start from the grid and the places as they were read, and stop at the
   - the legend has the right words for each color on the map, and no text runs into another or a marker, except that a depot's label may cover addresses.
 - On generated towns, it's tested that a depot is named wherever other depots and the page's edge leave room, that it only covers addresses if there's no free room, and that addresses never cost a map's only depot its name.
 - It's also tested that a label leaves room for capitals and wide characters, and that a name that runs from right to left doesn't move or reverse the minutes after it.
-- That reader is the tests' own and not a browser, and it takes text to be as wide as in bold Arial. In a wider font, labels may touch. Lines are smoothed, so near a band's edge a cell's corners may take its neighbor's color. Up to 100 bands are tested to have a color each, and with more, two may share one.
+- That reader is the tests' own and not a browser, and it takes text to be as wide as in bold Arial. In a wider font, labels may touch. Lines are smoothed, so near a band's edge a cell's corners may take its neighbor's color. Up to 100 bands on a map are tested to have a color each, darker than the last, however many were asked for. With more on the map, two may share one.
 - Saving is tested: the picture never overwrites an input, and a crash or a failing disk leaves the old picture or the whole new one.
 - Outside the search, indexes and sums are checked at run time.

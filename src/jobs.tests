@@ -1,5 +1,5 @@
 // A whole run's inputs, made from a sample, and what the model says that its map should show.
-import ./bands { Bands, Shade }
+import ./bands { Shade }
 import ./palette
 import ./samples { Sample, Tile }
 
@@ -95,5 +95,5 @@ pub fn Job.color(self, shade: Shade) -> Text {
 }
 
 fn band_color(position: Int, count: Int) -> Text {
-  palette.hex(palette.fill(:band(position), Bands { width: 1, count }))
+  palette.hex(palette.band_color(position, count))
 }

@@ -15,6 +15,7 @@ pub data Legend { markup: Html, height: Int }
 // Lists the shades in order, in as many rows of this width as they need. The unreachable ones
 // begin a new row.
 pub fn draw(shades: [Shade], bands: Bands, width: Int) -> Legend {
+  fills = palette.fills(shades, bands)
   var entries = List<Html>(), x = 0, y = 0
   for at, shade in shades {
     words = label(shade, bands)
@@ -25,7 +26,7 @@ pub fn draw(shades: [Shade], bands: Bands, width: Int) -> Legend {
       y += row_height
     }
 
-    fill = palette.hex(palette.fill(shade, bands))
+    fill = palette.hex(fills[shade])
     line = palette.hex(palette.line(shade))
     entries.push("""
       <rect x="{x}" y="{y}" width="{swatch_size}" height="{swatch_size}" rx="3" fill="{fill}" stroke="{line}"/>

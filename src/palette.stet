@@ -6,13 +6,34 @@ import ./bands { Bands, Shade }
 // avoid blue and gray, which mean unreachable.
 const ramp: List<Rgb> = [srgb(0xfff3b8), srgb(0xfdbb63), srgb(0xec7263), srgb(0xa04a86)]
 
-pub fn fill(shade: Shade, bands: Bands) -> Rgb {
-  match shade {
-    :band(index) => along_ramp(if index == 0 { 0 } else { F32(index) / F32(bands.count - 1) })
-    :cut_off => srgb(0xdcdfe2)
-    :water => srgb(0xa5d2ea)
-    :cliff => srgb(0x666c74)
+// With up to this many bands asked for, a band has the same color on every map, so that two maps
+// can be compared.
+const max_fixed_bands = 10
+
+// The color of each of a map's shades. They're given once each, with the bands in order.
+pub fn fills(shades: [Shade], bands: Bands) -> Map<Shade, Rgb> {
+  on_map = shades.count(shade => shade is :band(_))
+  var colors = Map<Shade, Rgb>(), position = 0
+  for shade in shades {
+    colors[shade] = match shade {
+      :band(index) if bands.count <= max_fixed_bands => band_color(index, bands.count)
+      :band(_) => band_color(position, on_map)
+      :cut_off => srgb(0xdcdfe2)
+      :water => srgb(0xa5d2ea)
+      :cliff => srgb(0x666c74)
+    }
+
+    if shade is :band(_) { position += 1 }
   }
+
+  colors
+}
+
+// One of `count` colors that are spread evenly along the ramp.
+pub fn band_color(position: Int, count: Int) -> Rgb {
+  require 0 <= position < count
+
+  along_ramp(if position == 0 { 0 } else { F32(position) / F32(count - 1) })
 }
 
 // The line around a shade. All bands share one, which is the contour line.

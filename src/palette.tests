@@ -1,7 +1,7 @@
 import ./bands { Positive }
 
 fn band_colors(count: Positive) -> List<Rgb> {
-  List.filled_by(count, index => fill(:band(index), Bands { width: 1, count }))
+  fills(List.filled_by(count, index => Shade.band(index)), Bands { width: 1, count }).values()
 }
 
 expect band_colors(4).map(hex) == ["#fff3b8", "#fdbb63", "#ec7263", "#a04a86"]
@@ -13,8 +13,7 @@ test "up to 100 bands each have their own color, darker than the last and unlike
     expect colors
       .map(color => -(0.2126 * color.r + 0.7152 * color.g + 0.0722 * color.b))
       .is_sorted()
-    unreachable =
-      [Shade.cut_off, :water, :cliff].map(shade => fill(shade, Bands { width: 1, count }))
+    unreachable = fills([:cut_off, :water, :cliff], Bands { width: 1, count }).values()
     expect Set.of((colors + unreachable).map(hex)).size == count + 3
   }
 }

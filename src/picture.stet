@@ -1,5 +1,6 @@
 // Draws the map as an SVG file.
 import markup
+import shading { Rgb }
 import ./bands { Bands, Shade }
 import ./contour
 import ./legend
@@ -21,7 +22,8 @@ pub fn svg(terrain: Terrain, places: Places, arrivals: [Arrival?], bands: Bands)
   cell_size = cell_size_for(terrain)
   rings = outline.trace(bands.shades(terrain, arrivals), terrain.width)
   shades = rings.keys().sorted_by(drawing_order)
-  regions = shades.map(shade => region(shade, contour.path(rings[shade]), bands))
+  fills = palette.fills(shades, bands)
+  regions = shades.map(shade => region(shade, contour.path(rings[shade]), fills[shade]))
 
   // The legend is above the map, so that it's in view however tall the map is.
   content_width = max(terrain.width * cell_size, min_content_width)
@@ -65,7 +67,7 @@ fn drawing_order(shade: Shade) -> (Int, Int) {
   }
 }
 
-fn region(shade: Shade, path: Str, bands: Bands) -> Html {
-  fill = palette.hex(palette.fill(shade, bands))
+fn region(shade: Shade, path: Str, color: Rgb) -> Html {
+  fill = palette.hex(color)
   "<path fill=\"{fill}\" stroke=\"{palette.hex(palette.line(shade))}\" d=\"{path}\"/>\n"
 }

@@ -43,7 +43,7 @@ test "each cell is drawn in the band of the model's time, or as unreachable" (
     }
 
     expect fills_at(picture, cell % sample.width, cell / sample.width)
-      == [palette.hex(palette.fill(expected, bands))]
+      == [palette.hex(palette.fills([expected], bands)[expected])]
   }
 }
 
