@@ -47,6 +47,7 @@ pub fn parse(text: Str) -> Terrain {
   var first_empty_row: Int? = none
   for index, row in text.lines() {
     invariant total == total_cost(cells)
+    invariant cells.size == width * height
 
     line = index + 1
     if row.is_blank() {
@@ -58,10 +59,12 @@ pub fn parse(text: Str) -> Terrain {
     var found: Size = 0, follows_empty_cell = false
     for field in row.split('\t') {
       invariant total == total_cost(cells)
+      invariant cells.size == width * height + found
 
       if field.trim().is_empty() { follows_empty_cell = true }
       for word in field.words() {
         invariant total == total_cost(cells)
+        invariant cells.size == width * height + found
 
         found += 1
         if follows_empty_cell { fail TerrainError.empty_cell(line, found) }
