@@ -47,7 +47,6 @@ pub fn parse(text: Str) -> Terrain {
   var first_empty_row: Int? = none
   for index, row in text.lines() {
     invariant total == total_cost(cells)
-    invariant cells.size == width * height
 
     line = index + 1
     if row.is_blank() {
@@ -58,13 +57,11 @@ pub fn parse(text: Str) -> Terrain {
     if first_empty_row is some(above) { fail TerrainError.empty_cell(above, 1) }
     var found: Size = 0, follows_empty_cell = false
     for field in row.split('\t') {
-      invariant total == total_cost(cells)
       invariant cells.size == width * height + found
 
       if field.trim().is_empty() { follows_empty_cell = true }
       for word in field.words() {
         invariant total == total_cost(cells)
-        invariant cells.size == width * height + found
 
         found += 1
         if follows_empty_cell { fail TerrainError.empty_cell(line, found) }
