@@ -71,7 +71,7 @@ The proofs start from the grid and the places as they were read, and stop at the
   - a thin line runs between two cells exactly if their shades differ;
   - each place has its marker on its cell, no address hides a depot, and the dots lead from each address to its depot in the time that's given;
   - the legend has the right words for each color on the map, and no text runs into another or a marker, except that a depot's label may cover addresses.
-- On generated towns, it's tested that a depot is named wherever other depots and the page's edge leave room, that it only covers addresses if there's no free room, and that addresses never cost a map's only depot its name.
+- On generated towns, it's tested that a depot is named wherever other depots and the page's edge leave room with a few pixels to spare, that it only covers addresses if there's no free room, and that addresses never cost a map's only depot its name.
 - It's also tested that a label leaves room for capitals and wide characters, and that a name that runs from right to left doesn't move or reverse the minutes after it.
 - That reader is the tests' own and not a browser, and it takes text to be as wide as in bold Arial. In a wider font, labels may touch. Lines are smoothed, so near a band's edge a cell's corners may take its neighbor's color. Up to 100 bands on a map are tested to have a color each, darker than the last, however many were asked for. With more on the map, two may share one.
 - Saving is tested: the picture never overwrites an input, and a crash or a failing disk leaves the old picture or the whole new one.
