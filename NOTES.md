@@ -1,32 +1,41 @@
 # Notes
 
 ## Open questions about the spec
-- **Should two kinds of spreadsheet be refused, though they look like text that's allowed?** In a sheet of one column, an empty cell is saved as an empty line, which is ignored, so the rows below it move up. A cell with a space in it, such as `1 000`, is read as two, which goes unnoticed if each row has equally many. Both break rule 12, but refusing them would refuse empty lines, or spaces and tabs in one row.
+None.
 
 ## Rules that must always hold
+With closures, the rules for times, ties and bands are about the changed terrain and the open depots.
+
 1. A depot is zero minutes from itself.
 2. Every time that I'm given can be driven. It's the time of the cell before plus the cost of the step, so times never decrease along the way, and the way starts at the depot that's named.
 3. No depot can get there sooner than the time that I'm given.
-4. Water, cliffs and land that's cut off from every depot get no time, and are drawn as unreachable. All other land gets a time.
+4. Water, cliffs, closed land and land that's cut off from every open depot get no time, and are drawn as unreachable. All other land gets a time.
 5. A cell's band is its time divided by the band width, capped at the last band.
 6. The picture shows each cell in its band's color, with a contour line wherever two bands meet. The whole map is on the page, and each depot, address and route is marked on its own cells. Nearby addresses never hide a depot.
-7. If two depots are equally near, the one that's listed first serves the cell. But no route passes through another depot's cell, which only matters where that cell costs 0.
+7. If two depots are equally near, the one that's listed first serves the cell. But no route passes through another open depot's cell, which only matters where that cell costs 0.
 8. A step costs the minutes of the cell that it enters, so a depot's own cell is free.
 9. There are no diagonal steps.
 10. There are 4 bands, unless I ask for another count.
 11. A depot on water or a cliff is refused.
-12. In a terrain that's accepted, every cell is in the column and row where my spreadsheet had it.
+12. In a terrain that's accepted, every cell is in the column and row where my spreadsheet had it. There are two exceptions: an empty cell in a sheet of one column, and a cell with a space in it, such as `1 000`.
 13. Addresses, however many, never leave a map's only depot without the name that it would have had without them.
 14. Where the legend lists up to 100 bands, each has its own color, and later ones are darker.
+15. No closure, delay or shut depot ever makes an address sooner than usual, or reaches one that usually isn't reached.
+16. None of today's routes enters a closed cell or starts at a shut depot.
+17. The usual columns are exactly what I get without `--closures`.
 
 ## Other rules
 - Two depots may share a cell, and then the first serves it. Places may share a name.
-- A line of either file may end with LF, CR LF or CR.
+- A line of any file may end with LF, CR LF or CR.
 - An address may be on water or a cliff. It's reported as unreachable.
-- A terrain is refused if its costs add up to more than 2^63 - 1 minutes, so that no time can overflow.
+- A terrain is refused if its costs add up to more than 2^63 - 1 minutes, so that no time can overflow. So are delays that take the open land over that. A delay of any size is accepted if it only covers water, cliffs and closed land.
+- A delay is written in digits alone, like a terrain's costs, so `+3` is refused.
+- The order of a closures file changes neither the table nor the picture. A line may be repeated, and a repeated `slow` counts each time.
 - The legend lists only the bands that are on the map.
 - A cell is drawn from 4 to 64 pixels wide, so a map of more than 250 cells a side makes a picture that scrolls.
 - A label has six spots to choose from: left or right of its marker, and level with it or a line above or below. Its length is a generous guess, since the viewer chooses the font.
 - A depot's label takes a free spot if there is one. Otherwise, once the other depots have taken theirs, it takes the spot that covers the least of the addresses' circles, with a solid white halo, and may run into the page's margin. It's left off only if each spot would run off the page, or over another depot's square or label.
 - An address's label covers nothing, and is left off if there's no free spot. Every marker has a tooltip, even under a label, and an address is always in the table.
-- Where markers overlap, depots cover addresses, and later places cover earlier ones, with their tooltips. An address on a depot's own cell shows inside the square.
+- A shut depot counts as a depot in the rules for markers and labels. But every open depot is labeled first, even one whose label has to cover addresses. Its hollow square is white inside.
+- A rectangle's tooltip shows anywhere inside its outline. Where rectangles overlap, the smallest one's shows.
+- Where markers overlap, open depots cover shut ones, depots cover addresses, and otherwise later places cover earlier ones, with their tooltips. An address on a depot's own cell shows inside the square.
