@@ -41,6 +41,10 @@ The terrain has a row on each line, with spaces or a tab between cells. A cell i
 
 Columns may be lined up with spaces, but not with runs of tabs. A tab with nothing but spaces between it and the tab before it, or the start of its line, marks an empty cell, as in a file from a spreadsheet. An empty cell is refused if a written one follows it on its line, and so is a line of empty cells that has a row anywhere after it. Tabs after a row's last cell or after the last row are ignored, as are lines that are empty or only spaces.
 
+Two kinds of spreadsheet are misread without a warning, because they look like text that's allowed:
+- In a sheet of one column, an empty cell is saved as an empty line. That's ignored, so the rows below it move up.
+- A cell with a space in it, such as `1 000`, is read as two cells. That's only refused if it leaves the rows uneven.
+
 The places file has a column, a row and a name for each depot and address. Columns and rows count from 1 at the top left. A line that begins with `#` is a comment.
 
     depot 1 1 Mill Yard

@@ -11,6 +11,10 @@ expect parse("1 2\n\n3 {each("-1", "+1", "1.5", "x", "#", "1,2", "~~")}") fails 
 expect parse("1 2\n3\n") fails :uneven_row(2, 1, 2)
 expect parse("1 2\n3 4 5\n") fails :uneven_row(2, 3, 2)
 
+// These two spreadsheets look like text that's allowed, and the owner wants them read that way.
+expect parse("1\n\n2\n") == parse("1\n2\n")
+expect parse("1 000\t2\n3\t4 000\n") == parse("1 0 2\n3 4 0\n")
+
 // Of two mistakes, the earlier is named.
 expect parse("1\t\tx") fails :empty_cell(1, 2)
 expect parse("x\t\t1") fails :bad_cell(1, 1)
