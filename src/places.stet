@@ -57,7 +57,7 @@ fn parse_entry(entry: Str, line: Int, terrain: Terrain) -> (Kind, Place) {
   column = words[1].to_int() else fail PlacesError.bad_line(line)
   row = words[2].to_int() else fail PlacesError.bad_line(line)
 
-  found = if column >= 1 and row >= 1 { terrain.cell_at(column - 1, row - 1) } else { none }
-  cell = found else fail PlacesError.off_the_map(line, terrain.width, terrain.height)
+  cell = terrain.numbered_cell(column, row)
+    else fail PlacesError.off_the_map(line, terrain.width, terrain.height)
   (kind, Place { name: words[3..].join(" "), cell })
 }

@@ -102,6 +102,11 @@ pub fn Terrain.cell_at(self, column: Int, row: Int) -> Size? {
   if 0 <= column < @width and 0 <= row < @height { row * @width + column } else { none }
 }
 
+// The cell at a column and row as people write them, which count from 1.
+pub fn Terrain.numbered_cell(self, column: Int, row: Int) -> Size? {
+  if column >= 1 and row >= 1 { @cell_at(column - 1, row - 1) } else { none }
+}
+
 pub fn Terrain.column_of(self, cell: Size) -> Size { cell % @width }
 pub fn Terrain.row_of(self, cell: Size) -> Size { cell / @width }
 
