@@ -8,7 +8,7 @@ pub type Positive = Int where it >= 1, "must be at least 1"
 pub data Bands { width: Positive, count: Positive }
 
 // What the picture shows in a cell. Every case but `band` is unreachable.
-pub type Shade = band(Int) | cut_off | water | cliff
+pub type Shade = band(Int) | cut_off | water | cliff | closed
 
 pub fn Bands.index(self, minutes: Minutes) -> Int {
   claim result == min(minutes / @width, @count - 1)
@@ -40,6 +40,7 @@ pub fn Bands.shades(self, terrain: Terrain, arrivals: [Arrival?]) -> List<Shade>
       none => result[cell] is not :band(_)
         and (result[cell] is :water) == (terrain.cells[cell] is :water)
         and (result[cell] is :cliff) == (terrain.cells[cell] is :cliff)
+        and (result[cell] is :closed) == (terrain.cells[cell] is :closed)
     }
   }
 
@@ -52,5 +53,6 @@ fn Bands.shade(self, ground: Ground, arrival: Arrival?) -> Shade {
     :land(_) => :cut_off
     :water => :water
     :cliff => :cliff
+    :closed => :closed
   }
 }

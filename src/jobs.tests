@@ -91,6 +91,7 @@ pub fn Job.color(self, shade: Shade) -> Text {
     :cut_off => "#dcdfe2"
     :water => "#a5d2ea"
     :cliff => "#666c74"
+    :closed => "#16998a"
   }
 }
 

@@ -45,5 +45,6 @@ fn label(shade: Shade, bands: Bands) -> Text {
     :cut_off => "Unreachable: cut off"
     :water => "Unreachable: water"
     :cliff => "Unreachable: cliff"
+    :closed => "Unreachable: closed"
   }
 }

@@ -3,7 +3,7 @@ import shading { Rgb, srgb }
 import ./bands { Bands, Shade }
 
 // Bands go from pale to dark, so their order survives a gray printer and color blindness. They
-// avoid blue and gray, which mean unreachable.
+// avoid blue, teal and gray, which mean unreachable.
 const ramp: List<Rgb> = [srgb(0xfff3b8), srgb(0xfdbb63), srgb(0xec7263), srgb(0xa04a86)]
 
 // With up to this many bands asked for, a band has the same color on every map, so that two maps
@@ -21,6 +21,7 @@ pub fn fills(shades: [Shade], bands: Bands) -> Map<Shade, Rgb> {
       :cut_off => srgb(0xdcdfe2)
       :water => srgb(0xa5d2ea)
       :cliff => srgb(0x666c74)
+      :closed => srgb(0x16998a)
     }
 
     if shade is :band(_) { position += 1 }
@@ -41,7 +42,7 @@ pub fn line(shade: Shade) -> Rgb {
   match shade {
     :band(_) => srgb(0x4a1c38)
     :water => srgb(0x35749a)
-    :cut_off | :cliff => srgb(0x3a3f46)
+    :cut_off | :cliff | :closed => srgb(0x3a3f46)
   }
 }
 

@@ -13,7 +13,7 @@ test "up to 100 bands each have their own color, darker than the last and unlike
     expect colors
       .map(color => -(0.2126 * color.r + 0.7152 * color.g + 0.0722 * color.b))
       .is_sorted()
-    unreachable = fills([:cut_off, :water, :cliff], Bands { width: 1, count }).values()
-    expect Set.of((colors + unreachable).map(hex)).size == count + 3
+    unreachable = fills([:cut_off, :water, :cliff, :closed], Bands { width: 1, count }).values()
+    expect Set.of((colors + unreachable).map(hex)).size == count + 4
   }
 }

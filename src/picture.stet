@@ -64,6 +64,7 @@ fn drawing_order(shade: Shade) -> (Int, Int) {
     :cut_off => (1, 0)
     :water => (2, 0)
     :cliff => (3, 0)
+    :closed => (4, 0)
   }
 }
 

@@ -63,6 +63,16 @@ test "the legend lists just the shades that are on the map" {
     == ["0–19 min", "40–59 min", "Unreachable: cut off", "Unreachable: cliff"]
 }
 
+test "the legend lists closed land last" {
+  terrain = terrains.parse("1 1 1 1 1").with_cells([:land(1), :closed, :land(1), :cliff, :water])
+    else panic("it costs little")
+  picture = svg(terrain, unmarked, travel.arrivals(terrain, [0]), Bands { width: 20, count: 4 })
+  texts = picture.lines().filter(element => element.starts_with("<text"))
+  expect texts[2..].map(element => "{(element.cut('>').1 else "").trim_suffix("</text>")}")
+    == ["Unreachable: cut off", "Unreachable: water", "Unreachable: cliff", "Unreachable: closed"]
+  expect fills_at(picture, 1, 0) == ["#16998a"] and fills_at(picture, 2, 0) == ["#dcdfe2"]
+}
+
 // The luminance of a color as it's saved, such as #ff8000.
 fn luminance(color: Str) -> F64 {
   [red, green, blue] = [1, 3, 5].map(at => {

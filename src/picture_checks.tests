@@ -205,6 +205,7 @@ fn legend_words(shade: Shade, job: Job) -> Text {
     :cut_off => "Unreachable: cut off"
     :water => "Unreachable: water"
     :cliff => "Unreachable: cliff"
+    :closed => "Unreachable: closed"
   }
 }
 

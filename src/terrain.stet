@@ -2,8 +2,8 @@
 
 pub type Minutes = Int where it >= 0
 
-// Land holds the minutes that it takes to cross.
-pub type Ground = land(Minutes) | water | cliff
+// Land holds the minutes that it takes to cross. Only a closure makes land `closed`.
+pub type Ground = land(Minutes) | water | cliff | closed
 
 // A cell is named by its index in `cells`, which go row by row from the top left.
 pub type Terrain {
@@ -90,6 +90,18 @@ fn parse_ground(word: Str, line: Int, column: Int) -> Ground {
   if word == "^" { return :cliff }
   if not word.bytes.all(byte => byte.is_digit()) { fail TerrainError.bad_cell(line, column) }
   :land(word.to_int() else fail TerrainError.too_costly(line))
+}
+
+// This map with other ground in its cells, or none if they cost more than a terrain may.
+pub fn Terrain.with_cells(self, take cells: List<Ground>) -> Terrain? {
+  require cells.size == @cells.size
+
+  var total = 0
+  for ground in cells {
+    if ground is :land(cost) { total = try total.checked_add(cost) }
+  }
+
+  Terrain { width: @width, height: @height, cells }
 }
 
 // The cell at a column and row that count from 0, or none if that's off the map.

@@ -27,6 +27,12 @@ test "costs may be as large as can be added up" {
   expect parse("9223372036854775808") fails :too_costly(1)
 }
 
+test "other cells have the same limit on their costs" {
+  terrain = parse("1 1 1")
+  expect terrain.with_cells([:land(Int.max_value()), :closed, :land(0)]) is not none
+  expect terrain.with_cells([:land(Int.max_value()), :closed, :land(1)]) is none
+}
+
 test "neighbors don't wrap around the map's edges" {
   terrain = parse("1 1 1\n1 1 1\n1 1 1")
   expect terrain.neighbors(4) == [1, 3, 5, 7]
