@@ -9,6 +9,11 @@ pub type Effect = close | slow(minutes: u64, digits: Text)
 pub data Zone { name: Text, area: Area, effect: Effect }
 pub data Closures { zones: List<Zone> = [], shut_names: Set<Text> = Set() }
 
+// `today` is the terrain with these closures on it.
+pub fn Closures.shuts(self, depot: Place, today: Terrain) -> Bool {
+  @shut_names.has(depot.name) or today.cells[depot.cell] is :closed
+}
+
 pub type ClosuresError =
   | bad_line(line: Int)
   | off_the_map(line: Int, columns: Int, rows: Int)

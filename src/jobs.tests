@@ -15,12 +15,22 @@ pub table Sea | columns: Size | rows: Size {
 pub type Few = Int where 1 <= it <= 5
 pub type BandCount = Int where 1 <= it <= 20
 
+pub type Delay = Int where 0 <= it <= 4
+
+// A line of a closures file. Each u8 picks a corner cell or a depot, and `block` closes one cell.
+pub type Closure = close(u8, u8) | block(u8) | slow(u8, u8, Delay) | shut(u8)
+
+// Two opposite corners among the sample's cells, and the delay between them or none if it's closed.
+pub data Rectangle { name: Text, corners: (Size, Size), delay: Int? }
+
 pub data Job {
   sample: Sample,
   sea: Sea,
   address_picks: List<u8>,
   band_width: Few,
   band_count: BandCount,
+  closure_picks: List<Closure> = [],
+  has_namesakes: Bool = false,
 }
 
 // It has four bands, a tie and routes that join, and addresses on an island, a cliff and a depot.
@@ -41,7 +51,7 @@ pub fn Job.rows(self) -> Int { @sea.rows + @sample.height }
 
 // Up to eight of the sample's cells, which may repeat.
 pub fn Job.addresses(self) -> List<Size> {
-  @address_picks.first_items(8).map(pick => Size(Int(pick) % @sample.cell_count()))
+  @address_picks.first_items(8).map(pick => @picked_cell(pick))
 }
 
 // The column and row on the whole map of one of the sample's cells. They count from 0.
@@ -54,11 +64,15 @@ pub fn Job.terrain_text(self) -> Text {
   "{"~ ".repeat(@columns())}\n".repeat(@sea.rows) + shore.join("")
 }
 
+pub fn Job.depot_name(self, depot: Int) -> Text {
+  "D{if @has_namesakes { depot % 2 } else { depot }}"
+}
+
 pub fn Job.places_text(self) -> Text {
   var text = ""
   for depot, cell in @sample.depots() {
     (column, row) = @position(cell)
-    text.add("depot {column + 1} {row + 1} D{depot}\n")
+    text.add("depot {column + 1} {row + 1} {@depot_name(depot)}\n")
   }
 
   for address, cell in @addresses() {
@@ -69,13 +83,83 @@ pub fn Job.places_text(self) -> Text {
   text
 }
 
+// Up to five lines, so that some land stays open.
+fn Job.closures(self) -> [Closure] { @closure_picks.first_items(5) }
+
+fn Job.picked_cell(self, pick: u8) -> Size { Size(Int(pick) % @sample.cell_count()) }
+
+pub fn Job.rectangles(self) -> List<Rectangle> {
+  var rectangles = List<Rectangle>()
+  for at, closure in @closures() {
+    (a, b, delay): (u8, u8, Int?) = match closure {
+      :close(first, second) => (first, second, none)
+      :block(only) => (only, only, none)
+      :slow(first, second, minutes) => (first, second, minutes)
+      :shut(_) => continue
+    }
+
+    rectangles.push(Rectangle { name: "Z{at}", corners: (@picked_cell(a), @picked_cell(b)), delay })
+  }
+
+  rectangles
+}
+
+fn Job.shut_names(self) -> List<Text> {
+  @closures().filter_map(closure => {
+    :shut(pick) = closure else return none
+    @depot_name(Int(pick) % @sample.depots().size)
+  })
+}
+
+pub fn Job.closures_text(self) -> Text {
+  var text = ""
+  for rectangle in @rectangles() {
+    (a, b) = (@position(rectangle.corners.0), @position(rectangle.corners.1))
+    corners = "{a.0 + 1} {a.1 + 1} {b.0 + 1} {b.1 + 1}"
+    text.add(match rectangle.delay {
+      some(minutes) => "slow {corners} {minutes} {rectangle.name}\n"
+      none => "close {corners} {rectangle.name}\n"
+    })
+  }
+
+  text + @shut_names().map(name => "shut {name}\n").join("")
+}
+
+fn is_between(value: Int, a: Int, b: Int) -> Bool { a <= value <= b or b <= value <= a }
+
+// What it costs to enter a cell today, or none if nobody can.
+pub fn Job.cost(self, cell: Size) -> Int? {
+  var cost = try @sample.tile(cell).cost
+  (column, row) = @position(cell)
+  for rectangle in @rectangles() {
+    (a, b) = (@position(rectangle.corners.0), @position(rectangle.corners.1))
+    if is_between(column, a.0, b.0) and is_between(row, a.1, b.1) { cost += try rectangle.delay }
+  }
+
+  cost
+}
+
+pub fn Job.is_shut(self, depot: Int) -> Bool {
+  @shut_names().has(@depot_name(depot)) or @cost(@sample.depots()[depot]) is none
+}
+
+// Each cell's minutes today from the nearest open depot, and its position among all the depots.
+pub fn Job.nearest(self) -> List<(Int, Int)?> {
+  depots = @sample.depots()
+  @sample.nearest_with(
+    List.filled_by(@sample.cell_count(), cell => @cost(cell)),
+    List.filled_by(depots.size, depot => if @is_shut(depot) { none } else { some(depots[depot]) }),
+  )
+}
+
 // The shade of each of the sample's cells.
 pub fn Job.shades(self) -> List<Shade> {
-  nearest = @sample.nearest()
+  nearest = @nearest()
   List.filled_by(nearest.size, cell => match (nearest[cell], @sample.tile(cell)) {
     (some((minutes, _)), _) => :band(min(minutes / @band_width, @band_count - 1))
     (none, :water) => :water
     (none, :cliff) => :cliff
+    (none, _) if @cost(cell) is none => :closed
     (none, _) => :cut_off
   })
 }

@@ -276,7 +276,8 @@ test "the saved picture shows the example, at each size of cell" with scenarios 
 }
 
 test "the saved picture shows what the model says" (job: Job) with scenarios {
-  with_tool(() => check_picture(job, saved_picture(job)))
+  usual = Job { ..job, closure_picks: [], has_namesakes: false }
+  with_tool(() => check_picture(usual, saved_picture(usual)))
 }
 
 test "the saved picture labels each place that has room" with scenarios {

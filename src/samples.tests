@@ -42,7 +42,7 @@ pub fn Sample.are_adjacent(self, a: Size, b: Size) -> Bool {
 }
 
 // The minutes from one depot to each cell, by trying every step until nothing improves.
-fn Sample.minutes_from(self, start: Size) -> List<Int?> {
+fn Sample.minutes_from(self, start: Size, costs: [Int?], depots: [Size?]) -> List<Int?> {
   var best: List<Int?> = List.filled(@cell_count(), none), has_improved = true
   best[start] = 0
   while has_improved {
@@ -50,8 +50,8 @@ fn Sample.minutes_from(self, start: Size) -> List<Int?> {
     for from in 0..@cell_count() {
       so_far = best[from] else continue
       for to in 0..@cell_count() {
-        if not @are_adjacent(from, to) or @depots().has(to) { continue }
-        cost = @tile(to).cost else continue
+        if not @are_adjacent(from, to) or depots.has(to) { continue }
+        cost = costs[to] else continue
         if best[to] is some(known) and known <= so_far + cost { continue }
         best[to] = so_far + cost
         has_improved = true
@@ -64,9 +64,16 @@ fn Sample.minutes_from(self, start: Size) -> List<Int?> {
 
 // Each cell's minutes from the nearest depot, and which depot that is.
 pub fn Sample.nearest(self) -> List<(Int, Int)?> {
+  costs = List.filled_by(@cell_count(), cell => @tile(cell).cost)
+  @nearest_with(costs, @depots().map(cell => some(cell)))
+}
+
+// The same with other costs and depots. A cell that can't be entered is none, as is a shut depot.
+pub fn Sample.nearest_with(self, costs: [Int?], depots: [Size?]) -> List<(Int, Int)?> {
   var nearest: List<(Int, Int)?> = List.filled(@cell_count(), none)
-  for depot, start in @depots() {
-    for cell, time in @minutes_from(start) {
+  for depot, open in depots {
+    start = open else continue
+    for cell, time in @minutes_from(start, costs, depots) {
       minutes = time else continue
       if nearest[cell] is some((known, _)) and known <= minutes { continue }
       nearest[cell] = (minutes, depot)
