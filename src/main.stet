@@ -2,8 +2,10 @@ import cli
 import io
 import system
 import ./bands { Bands, Positive }
+import ./closures as closure_lists
 import ./picture
 import ./places as place_lists
+import ./plans
 import ./report
 import ./terrain as terrains
 import ./travel
@@ -15,6 +17,7 @@ data Options {
   out: cli.File,  // where to save the picture, as SVG
   band_width: Positive = 20,  // the minutes in each band
   bands: Positive = 4,  // how many bands there are. The last holds all later times
+  closures: cli.File?,  // today's closed roads, slow going and shut depots
 }
 
 Options is cli.Cli {
@@ -22,7 +25,8 @@ Options is cli.Cli {
   places as "PLACES",
   out as "-o --out FILE",
   band_width as "-w --band-width MINUTES",
-  bands as "-n --bands COUNT"
+  bands as "-n --bands COUNT",
+  closures as "-c --closures FILE"
 }
 
 // Each case holds the message for the user.
@@ -35,18 +39,25 @@ fn read_input(path: Path) -> Text {
   text.trim_prefix("\u{feff}").replace("\r\n", "\n").replace("\r", "\n")
 }
 
-fn save_picture(options: Options, svg: Str) {
-  out = options.out.path()
-  is_input = (io.is_same_file(out, options.terrain.path())
-      or io.is_same_file(out, options.places.path())) catch e {
-    fail Failure.lost_output(e.unquoted())
-  }
+fn would_overwrite(options: Options, input: Path) -> Bool {
+  io.is_same_file(options.out.path(), input) catch e { fail Failure.lost_output(e.unquoted()) }
+}
 
-  if is_input {
+fn save_picture(options: Options, svg: Str) {
+  if would_overwrite(options, options.terrain.path())
+      or would_overwrite(options, options.places.path()) {
     fail Failure.bad_input("{options.out}: the picture would overwrite an input")
   }
 
-  io.save(out, svg) catch e { fail Failure.lost_output(e.unquoted()) }
+  if options.closures is some(file) and would_overwrite(options, file.path()) {
+    fail Failure.bad_input("{file}: the picture would overwrite an input")
+  }
+
+  io.save(options.out.path(), svg) catch e { fail Failure.lost_output(e.unquoted()) }
+}
+
+fn print_table(text: Str) {
+  io.with_stdout(add => add(text)) catch e { fail Failure.lost_output(e.unquoted()) }
 }
 
 fn run(options: Options) {
@@ -89,12 +100,25 @@ fn run(options: Options) {
     fail Failure.bad_input("{options.places}: {e.message()}")
   }
 
-  arrivals = travel.arrivals(terrain, places.depots.map(depot => depot.cell))
+  usual = travel.arrivals(terrain, places.depots.map(depot => depot.cell))
   bands = Bands { width: options.band_width, count: options.bands }
-  save_picture(options, picture.svg(terrain, places, arrivals, bands))
-  io.with_stdout(add => add(report.address_table(places, arrivals))) catch e {
-    fail Failure.lost_output(e.unquoted())
+  file = options.closures else {
+    save_picture(options, picture.svg(terrain, places, usual, bands))
+    print_table(report.address_table(places, usual))
+    return
   }
+
+  closures_text = read_input(file.path())
+  closures = closure_lists.parse(closures_text, terrain, places.depots) catch e {
+    fail Failure.bad_input("{file}: {e.message()}")
+  }
+
+  today = plans.plan(terrain, places.depots, closures) else fail Failure.bad_input(
+    "{file}: with these delays, the costs add up to more than {Int.max_value()} minutes"
+  )
+
+  save_picture(options, picture.svg(today.terrain, places, today.arrivals, bands))
+  print_table(report.comparison(places, usual, today))
 }
 
 fn main() -> u8 {

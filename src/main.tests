@@ -362,3 +362,252 @@ test "a depot in a town has its name on the picture" with scenarios {
     expect page.shapes.any(shape => shape.kind is :text and shape.words == "Mill Yard")
   })
 }
+
+// Runs the command on these three files, and returns the lines that it prints.
+fn compared(terrain: Str, listed: Str, closed: Str) -> List<Text> {
+  write_file("grid", terrain)
+  write_file("marks", listed)
+  write_file("today", closed)
+  outcome = run_command("grid marks -o map.svg {each("-c", "--closures")} today")
+  expect outcome.exit_code == 0 and outcome.stderr == "" and outcome.stdout.ends_with("same\n")
+  outcome.stdout.lines().map(line => "{line}")
+}
+
+test "closed roads make addresses later, move them or lose them" with scenarios {
+  terrain = """
+    1 1 1 1 1 1 1
+    1 1 ~ 1 ^ ^ 9
+    1 1 2 1 ~ 1 1
+    ~ ~ ~ 1 ~ ~ ~
+    1 ~ 1 1 ~ ~ ~
+    """
+
+  listed = """
+    depot 1 1 Mill Yard
+    depot 7 3 Quarry Road
+    address 2 2 Bakery
+    address 4 1 Ferry Inn
+    address 7 1 High Tor
+    address 3 5 Sheepfold
+    address 3 1 Toll House
+    address 1 5 Heron Island
+    """
+
+  closed = "close 3 1 3 1 Mill Bridge\nclose 5 4 3 4 Ford\n"
+  with_tool(() => {
+    expect compared(terrain, listed, closed) == [
+      "Address       Depot            Minutes  Usual depot  Usual minutes  Change",
+      "Bakery        Mill Yard              2  Mill Yard                2  same",
+      "Ferry Inn     Mill Yard              8  Mill Yard                3  later",
+      "High Tor      Quarry Road           10  Mill Yard                6  moved",
+      "Sheepfold     -            unreachable  Mill Yard                8  lost",
+      "Toll House    -            unreachable  Mill Yard                2  lost",
+      "Heron Island  -            unreachable  -              unreachable  same",
+      "",
+      "2 lost, 1 moved, 1 later, 2 same",
+    ]
+  })
+}
+
+test "a name shuts every depot that has exactly that name" with scenarios {
+  terrain = "1 2 3 4 5 6 7\n"
+  listed = """
+    depot 1 1 West
+    depot 3 1 North Gate
+    depot 5 1 North Gate
+    depot 7 1 North Gate Annex
+    address 3 1 Gatehouse
+    address 4 1 Chapel
+    address 5 1 Forge
+    address 6 1 School
+    """
+
+  closed = "# both yards\r\n\r\nshut\tNorth   Gate \r\nshut North Gate\r\n"
+  with_tool(() => {
+    expect compared(terrain, listed, closed) == [
+      "Address    Depot             Minutes  Usual depot  Usual minutes  Change",
+      "Gatehouse  West                    5  North Gate               0  moved",
+      "Chapel     West                    9  North Gate               4  moved",
+      "Forge      North Gate Annex       11  North Gate               0  moved",
+      "School     North Gate Annex        6  North Gate               6  moved",
+      "",
+      "0 lost, 4 moved, 0 later, 0 same",
+    ]
+  })
+}
+
+test "delays add up, and closing beats slowing" with scenarios {
+  terrain = "1 1 1 1 1\n1 ~ 1 1 1\n"
+  listed = """
+    depot 1 1 Mill Yard
+    address 1 1 Office
+    address 3 1 Chapel
+    address 5 1 Hill Farm
+    address 2 2 Barge
+    address 4 2 Forge
+    """
+
+  closed = """
+    close 4 2 4 2 Slip
+    slow 1 2 3 1 3 Snow
+    slow 4 1 3 2 10 Road works
+    slow 5 1 5 2 0 Fog
+    """
+
+  with_tool(() => {
+    expect compared(terrain, listed, closed) == [
+      "Address    Depot          Minutes  Usual depot  Usual minutes  Change",
+      "Office     Mill Yard            0  Mill Yard                0  same",
+      "Chapel     Mill Yard           18  Mill Yard                2  later",
+      "Hill Farm  Mill Yard           30  Mill Yard                4  later",
+      "Barge      -          unreachable  -              unreachable  same",
+      "Forge      -          unreachable  Mill Yard                4  lost",
+      "",
+      "1 lost, 0 moved, 2 later, 2 same",
+    ]
+  })
+}
+
+test "with every depot shut, everything is unreachable" with scenarios {
+  terrain = "1 1 1 ~\n"
+  listed = """
+    depot 1 1 Mill Yard
+    address 1 1 Office
+    address 3 1 Hill Farm
+    address 4 1 Barge
+    """
+
+  closed = "close 1 1 1 1 Flood\n"
+  with_tool(() => {
+    expect compared(terrain, listed, closed) == [
+      "Address    Depot      Minutes  Usual depot  Usual minutes  Change",
+      "Office     -      unreachable  Mill Yard                0  lost",
+      "Hill Farm  -      unreachable  Mill Yard                2  lost",
+      "Barge      -      unreachable  -              unreachable  same",
+      "",
+      "2 lost, 0 moved, 0 later, 1 same",
+    ]
+  })
+}
+
+test "another depot is a move, even with the same name and minutes" with scenarios {
+  terrain = "1 2 1 2 1 4\n"
+  listed = """
+    depot 1 1 Yard
+    depot 5 1 Yard
+    depot 5 1 Annex
+    address 2 1 Bakery
+    address 3 1 Chapel
+    address 6 1 Forge
+    """
+
+  closed = "slow 2 1 2 1 1 Market\n"
+  with_tool(() => {
+    expect compared(terrain, listed, closed) == [
+      "Address  Depot  Minutes  Usual depot  Usual minutes  Change",
+      "Bakery   Yard         3  Yard                     2  later",
+      "Chapel   Yard         3  Yard                     3  moved",
+      "Forge    Yard         4  Yard                     4  same",
+      "",
+      "0 lost, 1 moved, 1 later, 1 same",
+    ]
+  })
+}
+
+test "an empty closures file changes nothing, and is still compared" with scenarios {
+  with_tool(() => {
+    expect run_command("grid marks -o usual.svg").exit_code == 0
+    expect compared(grid, marks, "").last() == "0 lost, 0 moved, 0 later, 5 same"
+    expect read_file("map.svg") == read_file("usual.svg")
+    expect compared(grid, "depot 1 1 West", "\u{feff}# None\rshut West\r") == [
+      "Address  Depot  Minutes  Usual depot  Usual minutes  Change",
+      "",
+      "0 lost, 0 moved, 0 later, 0 same",
+    ]
+  })
+}
+
+test "bad closures are refused with their file, and leave the files alone" with scenarios {
+  with_tool(() => {
+    write_file("grid", "1 1 1\n")
+    write_file("marks", "depot 1 1 Mill Yard\naddress 3 1 Hill Farm\n")
+    for (text, message) in [
+      (
+        "# today\nslow 1 1 3 1 2 Snow\nshut Hill Farm\nclose 1 1 4 1 Flood\n",
+        "line 3: no depot has this name",
+      ),
+      ("close 1 1 4 1 Flood", "line 1: the map only has columns 1 to 3 and rows 1 to 1"),
+      (
+        "\r\nopen Mill Yard",
+        "line 2: expected close COLUMN ROW COLUMN ROW NAME, slow COLUMN ROW COLUMN ROW MINUTES NAME or shut NAME",
+      ),
+      (
+        "slow 2 1 3 1 4611686018427387903 Snow\n",
+        "with these delays, the costs add up to more than 9223372036854775807 minutes",
+      ),
+    ] {
+      write_file("today", text)
+      expect run_command("grid marks -o map.svg -c today") == refusal("today: {message}")
+    }
+
+    expect run_command("grid marks -o map.svg -c nothing")
+      == refusal("nothing: no such file or folder")
+    write_file("today", "close 2 1 2 1 Bridge\n")
+    expect run_command("grid marks -o {each("today", "./today")} -c today")
+      == refusal("today: the picture would overwrite an input")
+    expect read_file("map.svg") is none and read_file("today") == "close 2 1 2 1 Bridge\n"
+  })
+}
+
+// The job with an address on each of its cells.
+fn everywhere(job: Job) -> Text {
+  var listed = Job { ..job, address_picks: [] }.places_text()
+  for cell in 0..job.sample.cell_count() {
+    (column, row) = job.position(cell)
+    listed.add("address {column + 1} {row + 1} A{cell}\n")
+  }
+
+  listed
+}
+
+fn answer(job: Job, nearest: (Int, Int)?) -> Text {
+  (minutes, depot) = nearest else return "- unreachable"
+  "{job.depot_name(depot)} {minutes}"
+}
+
+test "the comparison matches the model at every cell" (job: Job) with scenarios {
+  usual = job.sample.nearest()
+  var expected: List<Text> = ["Address Depot Minutes Usual depot Usual minutes Change"]
+  for cell, today in job.nearest() {
+    change = match (usual[cell], today) {
+      (some(_), none) => "lost"
+      (some((_, before)), some((_, now))) if now != before => "moved"
+      (some((before, _)), some((now, _))) if now > before => "later"
+      else => "same"
+    }
+
+    expected.push("A{cell} {answer(job, today)} {answer(job, usual[cell])} {change}")
+  }
+
+  counts = ["lost", "moved", "later", "same"].map(
+    change => "{expected.count(row => row.ends_with(change))} {change}"
+  )
+  with_tool(() => {
+    lines = compared(job.terrain_text(), everywhere(job), job.closures_text())
+    expect lines.map(line => line.words().list().join(" ")) == expected + ["", counts.join(", ")]
+    expect not lines.any(line => line.ends_with(" "))
+  })
+}
+
+test "the usual columns are the plain table's, and today is never sooner" (job: Job)
+    with scenarios {
+  with_tool(() => {
+    lines = compared(job.terrain_text(), everywhere(job), job.closures_text())
+    plain = run_command("grid marks -o map.svg").stdout.lines()
+    for at in 1..=job.sample.cell_count() {
+      [name, _, today, depot, usual, _] = lines[at].words().list() else panic("not six columns")
+      expect plain[at].words().list() == [name, depot, usual]
+      if today.to_int() is some(now) { expect usual.to_int() is some(before) and before <= now }
+    }
+  })
+}

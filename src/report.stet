@@ -1,10 +1,48 @@
-// The table of which depot serves each address.
+// The table of which depot serves each address, and of how closures change that.
 import unicode
 import ./places { Place, Places }
+import ./plans { Plan }
 import ./travel { Arrival }
 
 pub fn address_table(places: Places, arrivals: [Arrival?]) -> Text {
   unicode.format_table(table_rows(places, arrivals), [:left, :left, :right])
+}
+
+// In the order that they're counted in.
+type Change = lost | moved | later | same
+
+// Today's answer beside the usual one, and then a count of the changes.
+pub fn comparison(places: Places, usual: [Arrival?], today: Plan) -> Text {
+  changes = places.addresses.map(address => change_at(address.cell, places.depots, usual, today))
+  rows = comparison_rows(places, usual, today, changes)
+  counts = Change.all.map(kind => "{changes.count(change => change == kind)} {kind.name}")
+  unicode.format_table(rows, [:left, :left, :right, :left, :right, :left])
+    + "\n{counts.join(", ")}\n"
+}
+
+// A name and a cell are enough to tell depots apart. Two that share both are always shut together,
+// and the second never serves anything.
+fn change_at(cell: Size, depots: [Place], usual: [Arrival?], today: Plan) -> Change {
+  before = usual[cell] else return :same
+  now = today.arrivals[cell] else return :lost
+  if today.open_depots[now.depot] != depots[before.depot] { return :moved }
+  if now.minutes > before.minutes { :later } else { :same }
+}
+
+fn comparison_rows(
+  places: Places,
+  usual: [Arrival?],
+  today: Plan,
+  changes: [Change],
+) -> List<List<Text>> {
+  usual_rows = table_rows(places, usual)
+  var rows = table_rows(Places { ..places, depots: today.open_depots }, today.arrivals)
+  rows[0].append(["Usual depot", "Usual minutes", "Change"])
+  for at, change in changes {
+    rows[1 + at].append([usual_rows[1 + at][1], usual_rows[1 + at][2], change.name])
+  }
+
+  rows
 }
 
 fn table_rows(places: Places, arrivals: [Arrival?]) -> List<List<Text>> {

@@ -5,11 +5,12 @@ set -eu
 echo '1 2' > grid
 printf '%s\n' 'depot 1 1 Yard' 'address 2 1 Farm' > places
 
-# Takes the exit code that's expected, and then the picture's name.
+# Takes the exit code that's expected, and then the picture's name and any other options.
 expect_exit() {
-  code=0
-  "$PROGRAM" grid places -o "$2" 2> message || code=$?
-  [ "$code" = "$1" ] || { echo "expected exit code $1 for $2, but got $code" >&2; exit 1; }
+  expected=$1 code=0
+  shift
+  "$PROGRAM" grid places -o "$@" 2> message || code=$?
+  [ "$code" = "$expected" ] || { echo "expected exit code $expected for $*, but got $code" >&2; exit 1; }
 }
 
 # The picture can't overwrite an input under another name.
@@ -21,5 +22,12 @@ for name in symbolic hard; do
   [ "$(cat grid)" = '1 2' ]
 done
 
+echo 'shut Yard' > closures
+ln -s closures alias
+expect_exit 2 alias -c closures
+grep -qxF 'isochrone: closures: the picture would overwrite an input' message
+[ "$(cat closures)" = 'shut Yard' ]
+
 # A table that's lost is an error.
 expect_exit 3 map.svg > /dev/full
+expect_exit 3 map.svg -c closures > /dev/full
