@@ -117,7 +117,7 @@ fn run(options: Options) {
     "{file}: with these delays, the costs add up to more than {Int.max_value()} minutes"
   )
 
-  save_picture(options, picture.svg(today.terrain, places, today.arrivals, bands))
+  save_picture(options, picture.svg(today.terrain, places, today.arrivals, bands, closures))
   print_table(report.comparison(places, usual, today))
 }
 

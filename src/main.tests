@@ -264,7 +264,9 @@ test "the table matches the model at every cell" (sample: Sample) with scenarios
 fn saved_picture(job: Job) -> Text {
   write_file("grid", job.terrain_text())
   write_file("marks", job.places_text())
-  outcome = run_command("grid marks -o map.svg -w {job.band_width} -n {job.band_count}")
+  write_file("today", job.closures_text())
+  option = if job.closure_picks.is_empty() { "" } else { " -c today" }
+  outcome = run_command("grid marks -o map.svg -w {job.band_width} -n {job.band_count}{option}")
   expect outcome.exit_code == 0
   read_file("map.svg") else panic("no picture was saved")
 }
@@ -278,6 +280,20 @@ test "the saved picture shows the example, at each size of cell" with scenarios 
 test "the saved picture shows what the model says" (job: Job) with scenarios {
   usual = Job { ..job, closure_picks: [], has_namesakes: false }
   with_tool(() => check_picture(usual, saved_picture(usual)))
+}
+
+test "the saved picture shows the example's closures, at each size of cell" with scenarios {
+  job = Job {
+    ..Job.example(each(Sea.all)),
+    closure_picks: [:slow(0, 8, 2), :close(10, 15), :block(21), :shut(1)],
+  }
+
+  expect job.shades().has(:closed) and job.shades()[22] == :cut_off
+  with_tool(() => check_picture(job, saved_picture(job)))
+}
+
+test "the saved picture shows what the model says of today" (job: Job) with scenarios {
+  with_tool(() => check_picture(job, saved_picture(job)))
 }
 
 test "the saved picture labels each place that has room" with scenarios {

@@ -1,5 +1,6 @@
 // Draws the depots, the addresses and the routes between them, on top of the map.
 import markup
+import ./closures { Closures }
 import ./labels { Board, Spot }
 import ./places { Place, Places }
 import ./terrain { Terrain }
@@ -9,7 +10,13 @@ import ./travel { Arrival }
 // each side of that.
 pub data Layout { cell_size: Int, width: Int, margin: Int }
 
-pub fn draw(terrain: Terrain, places: Places, arrivals: [Arrival?], layout: Layout) -> Html {
+pub fn draw(
+  terrain: Terrain,
+  places: Places,
+  arrivals: [Arrival?],
+  layout: Layout,
+  closures: Closures = Closures {},
+) -> Html {
   var board = Board.new(layout.width), texts = List<Html>()
   for depot in places.depots {
     (x, y) = layout.center(terrain, depot.cell)
@@ -21,30 +28,37 @@ pub fn draw(terrain: Terrain, places: Places, arrivals: [Arrival?], layout: Layo
     board.add_marker(:address, x, y)
   }
 
-  // Depots get the first choice of room. Every marker has a tooltip, in case its label finds none.
-  var squares = List<Html>(), crowded = List<Place>()
-  for depot in places.depots {
-    (x, y) = layout.center(terrain, depot.cell)
-    tooltip: Html = "<title>{depot.name}</title>"
-    squares.push(
-      "<rect x=\"{x - 6}\" y=\"{y - 6}\" width=\"12\" height=\"12\" stroke=\"white\">{tooltip}</rect>\n"
-    )
-    match board.place(:depot, depot.name, x, y) {
-      some(spot) => texts.push(label(depot.name, spot, "bold"))
-      none => crowded.push(depot)
-    }
-  }
+  open = places.depots.filter(depot => not closures.shuts(depot, terrain))
+  shut = places.depots
+    .filter(depot => closures.shuts(depot, terrain))
+    .map(depot => Place { ..depot, name: "{ending_left_to_right(depot.name)} (shut)" })
 
-  // These wait for the other depots, so that they can't take the only free room of one. They get a
-  // wide, solid halo to be read among circles, whose tooltips still work through it.
+  // Every marker has a tooltip, in case its label finds no room.
+  squares = shut.map(depot => square(depot.name, layout.center(terrain, depot.cell), :hollow))
+    + open.map(depot => square(depot.name, layout.center(terrain, depot.cell), :solid))
+
+  // Open depots get the first choice of room, and shut ones the next.
   var texts_over_circles = List<Html>()
-  for depot in crowded {
-    (x, y) = layout.center(terrain, depot.cell)
-    spot = board.place_over_addresses(depot.name, x, y, layout.margin) else continue
-    text = label(depot.name, spot, "bold")
-    texts_over_circles.push(
-      "<g stroke-opacity=\"1\" stroke-width=\"6\" pointer-events=\"none\">\n{text}</g>\n"
-    )
+  for depots in [open, shut] {
+    var crowded = List<Place>()
+    for depot in depots {
+      (x, y) = layout.center(terrain, depot.cell)
+      match board.place(:depot, depot.name, x, y) {
+        some(spot) => texts.push(label(depot.name, spot, "bold"))
+        none => crowded.push(depot)
+      }
+    }
+
+    // These wait for the other depots, so that they can't take the only free room of one. They get
+    // a wide, solid halo to be read among circles, whose tooltips still work through it.
+    for depot in crowded {
+      (x, y) = layout.center(terrain, depot.cell)
+      spot = board.place_over_addresses(depot.name, x, y, layout.margin) else continue
+      text = label(depot.name, spot, "bold")
+      texts_over_circles.push(
+        "<g stroke-opacity=\"1\" stroke-width=\"6\" pointer-events=\"none\">\n{text}</g>\n"
+      )
+    }
   }
 
   // Circles go under the squares, so that a town's addresses can't hide its depot. One that's on a
@@ -70,6 +84,18 @@ pub fn draw(terrain: Terrain, places: Places, arrivals: [Arrival?], layout: Layo
     {texts_over_circles}{texts}</g>
 
     """
+}
+
+type Square = solid | hollow
+
+fn square(words: Str, center: (Int, Int), style: Square) -> Html {
+  (x, y) = (center.0 - 6, center.1 - 6)
+  tooltip: Html = "<title>{words}</title>"
+  match style {
+    :solid =>
+      "<rect x=\"{x}\" y=\"{y}\" width=\"12\" height=\"12\" stroke=\"white\">{tooltip}</rect>\n"
+    :hollow => "<rect x=\"{x}\" y=\"{y}\" width=\"12\" height=\"12\" fill=\"white\" stroke=\"black\">{tooltip}</rect>\n"
+  }
 }
 
 // Path data that leads from each address back to its depot. A route stops where it joins an earlier

@@ -1,13 +1,16 @@
+import ./closures as closure_lists
 import ./places as place_lists
+import ./plans
 import ./terrain as terrains
-import ./travel
 import ./typesetting
 
-fn drawn(marks: Str, grid: Str = "1 9 1 ~\n1 1 1 ~") -> Text {
+fn drawn(marks: Str, grid: Str = "1 9 1 ~\n1 1 1 ~", closed: Str = "") -> Text {
   terrain = terrains.parse(grid)
   places = place_lists.parse(marks, terrain)
-  arrivals = travel.arrivals(terrain, places.depots.map(depot => depot.cell))
-  draw(terrain, places, arrivals, Layout { cell_size: 10, width: 400, margin: 24 }).xml()
+  closures = closure_lists.parse(closed, terrain, places.depots)
+  today = plans.plan(terrain, places.depots, closures) else panic("the delays are small")
+  layout = Layout { cell_size: 10, width: 400, margin: 24 }
+  draw(today.terrain, places, today.arrivals, layout, closures).xml()
 }
 
 test "places are marked on their cells, with their names and times" {
@@ -34,6 +37,12 @@ test "a crowded depot leaves a later one its only free room" {
   markup = drawn(marks, "{"1 ".repeat(11)}\n".repeat(5))
   expect markup.contains(`<text x="75" y="29" text-anchor="end" font-weight="bold">Dock<`)
   expect markup.contains(">Yard</text>")
+}
+
+test "a depot that's shut, by name or by a closure, is hollow and says so" {
+  markup = drawn("depot 1 1 North Gate", closed: each("shut North Gate", "close 1 1 2 2 Flood"))
+  expect markup.contains(`fill="white" stroke="black"><title>North Gate (shut)</title></rect>`)
+  expect markup.contains(`font-weight="bold">North Gate (shut)</text>`)
 }
 
 test "a route leads to the depot, or to the route that it joins" {

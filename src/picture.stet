@@ -2,6 +2,7 @@
 import markup
 import shading { Rgb }
 import ./bands { Bands, Shade }
+import ./closures { Closures }
 import ./contour
 import ./legend
 import ./markers
@@ -18,7 +19,14 @@ const min_content_width = 640
 const usual_map_size = 1000
 const contour_width = 1.25
 
-pub fn svg(terrain: Terrain, places: Places, arrivals: [Arrival?], bands: Bands) -> Text {
+// With closures, `terrain` and `arrivals` are today's, and `places` still has the shut depots.
+pub fn svg(
+  terrain: Terrain,
+  places: Places,
+  arrivals: [Arrival?],
+  bands: Bands,
+  closures: Closures = Closures {},
+) -> Text {
   cell_size = cell_size_for(terrain)
   rings = outline.trace(bands.shades(terrain, arrivals), terrain.width)
   shades = rings.keys().sorted_by(drawing_order)
@@ -30,7 +38,7 @@ pub fn svg(terrain: Terrain, places: Places, arrivals: [Arrival?], bands: Bands)
   key = legend.draw(shades, bands, content_width)
   map_top = margin + title_height + key.height + margin / 2
   layout = markers.Layout { cell_size, width: content_width, margin }
-  marks = markers.draw(terrain, places, arrivals, layout)
+  marks = markers.draw(terrain, places, arrivals, layout, closures)
 
   width = content_width + 2 * margin
   height = map_top + terrain.height * cell_size + margin

@@ -92,9 +92,14 @@ fn View.check_contour_lines(self) {
 
 // Each depot has a square on its cell and each address a circle, with the right tooltip.
 fn View.check_markers(self) {
-  nearest = @job.sample.nearest()
+  nearest = @job.nearest()
   var expected = List<(Kind, Size, Text)>()
-  for depot, cell in @job.sample.depots() { expected.push((:rect, cell, "D{depot}")) }
+  for depot, cell in @job.sample.depots() {
+    expected.push(
+      (:rect, cell, @job.depot_name(depot) + if @job.is_shut(depot) { " (shut)" } else { "" })
+    )
+  }
+
   for address, cell in @job.addresses() {
     time = if nearest[cell] is some((minutes, _)) { "{minutes} min" } else { "unreachable" }
     expected.push((:circle, cell, "A{address}, {time}"))
@@ -102,10 +107,19 @@ fn View.check_markers(self) {
 
   markers = @marks().filter(is_marker)
   found = markers.map(marker => (marker.kind, @cell_at(marker.frame().center()), marker.words))
-  expect found.sorted_by(marker => marker.2) == expected.sorted_by(marker => marker.2)
+  expect found.sorted_by(marker => (marker.2, marker.1))
+    == expected.sorted_by(marker => (marker.2, marker.1))
   for marker in markers {
     expect 6 <= marker.frame().right - marker.frame().left <= 16
     expect marker.line_width >= 1 and marker.attributes["stroke"] != marker.attributes["fill"]
+  }
+
+  // A shut depot's square is hollow, and is painted before any open one's.
+  squares = markers.filter(marker => marker.kind is :rect)
+  is_open = squares.map(square => not square.words.ends_with(" (shut)"))
+  expect is_open.is_sorted()
+  for at, square in squares {
+    expect square.attributes["fill"] == if is_open[at] { "black" } else { "white" }
   }
 }
 
@@ -145,13 +159,13 @@ fn View.check_routes(self) {
     }
   }
 
-  nearest = @job.sample.nearest()
+  nearest = @job.nearest()
   for address in @job.addresses() {
     (expected_minutes, depot) = nearest[address] else continue
     var cell = address, minutes = 0
     for _ in 0..steps.size {
       next = steps.get(cell) else break
-      minutes += @job.sample.tile(cell).cost else panic("a route crosses water or a cliff")
+      minutes += @job.cost(cell) else panic("a route crosses water, a cliff or closed land")
       followed.add(cell)
       cell = next
     }
@@ -166,8 +180,10 @@ fn View.check_routes(self) {
 fn View.check_labels(self) {
   markers = @marks().filter(is_marker)
   for label in @marks().filter(shape => shape.kind is :text) {
-    marker = markers.first_where(shape => shape.words == label.words) else panic("a stray label")
-    expect label.outline.any(side => side.distance_to(marker.frame().center()) < 20)
+    expect markers.any(
+      marker => marker.words == label.words
+        and label.outline.any(side => side.distance_to(marker.frame().center()) < 20)
+    )
   }
 }
 

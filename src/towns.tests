@@ -1,10 +1,11 @@
 // Generated towns, where places crowd each other, and the labels that their pictures have to show.
 import ./bands { Bands }
+import ./closures { Closures }
 import ./picture
 import ./places { Place, Places }
+import ./plans
 import ./svg_reader { Frame, Page, Shape }
 import ./terrain as terrains
-import ./travel
 import ./typesetting
 
 const town_columns = 30
@@ -36,16 +37,19 @@ fn Town.houses(self) -> List<Place> {
   })
 }
 
-fn Town.page(self, depot_names: [Text], addresses: List<Place>) -> Page {
+fn Town.page(self, depot_names: [Text], addresses: List<Place>, shut: [Text] = []) -> Page {
   terrain = terrains.parse("{"1 ".repeat(@plain.columns)}\n".repeat(town_rows))
   depots = List.filled_by(depot_names.size, at => Place {
     name: depot_names[at],
     cell: @cell(Int(@depot_picks[at])),
   })
 
-  arrivals = travel.arrivals(terrain, depots.map(depot => depot.cell))
+  closures = Closures { shut_names: Set.of(shut) }
+  today = plans.plan(terrain, depots, closures) else panic("there are no delays")
   bands = Bands { width: 20, count: 1 }
-  svg_reader.read(picture.svg(terrain, Places { depots, addresses }, arrivals, bands))
+  svg_reader.read(
+    picture.svg(terrain, Places { depots, addresses }, today.arrivals, bands, closures)
+  )
 }
 
 fn label_of(page: Page, name: Str) -> Shape? {
@@ -125,4 +129,28 @@ test "addresses never cost the only depot its name, however long it is" (town: T
   name = "D".repeat(Int(length) / 2 + 1)
   expect (label_of(town.page([name], town.houses()), name) is none)
     == (label_of(town.page([name], []), name) is none)
+}
+
+test "a shut depot is named by the same rules, and takes no room from an open one" (
+  town: Town,
+  shut_count: DepotCount,
+) {
+  names = List.filled_by(8, at => "D{at}")
+  shut = names[..shut_count]
+  page = town.page(names, town.houses(), shut)
+  check_labels(page, names.map(name => if shut.has(name) { "{name} (shut)" } else { name }))
+
+  // These names are too long to be shown, so the open depots have only the squares to avoid.
+  too_long = names.map(name => if shut.has(name) { name.repeat(99) } else { name })
+  unnamed = town.page(too_long, town.houses(), too_long[..shut_count])
+  for name in names[shut_count..] {
+    expect label_of(page, name).map(label => label.frame())
+      == label_of(unnamed, name).map(label => label.frame())
+  }
+}
+
+test "addresses never cost the only depot its name when it's shut" (town: Town, length: u8) {
+  name = "D".repeat(Int(length) / 2 + 1)
+  expect (label_of(town.page([name], town.houses(), [name]), "{name} (shut)") is none)
+    == (label_of(town.page([name], [], [name]), "{name} (shut)") is none)
 }
