@@ -296,6 +296,18 @@ test "the saved picture shows what the model says of today" (job: Job) with scen
   with_tool(() => check_picture(job, saved_picture(job)))
 }
 
+test "the order of the closures changes nothing" (job: Job) with scenarios {
+  lines = job.closures_text().lines().map(line => "{line}")
+  with_tool(() => {
+    table_lines = compared(job.terrain_text(), job.places_text(), lines.join("\n"))
+    saved = read_file("map.svg")
+    write_file("today", lines.reversed().join("\n"))
+    expect run_command("grid marks -o map.svg -c today").stdout.lines().map(line => "{line}")
+      == table_lines
+    expect read_file("map.svg") == saved
+  })
+}
+
 test "the saved picture labels each place that has room" with scenarios {
   with_tool(() => {
     page = svg_reader.read(saved_picture(Job.example(:absent)))

@@ -1,6 +1,7 @@
-// Draws the depots, the addresses and the routes between them, on top of the map.
+// Draws the closures' outlines, the depots, the addresses and the routes, on top of the map.
 import markup
-import ./closures { Closures }
+import ./areas { Area }
+import ./closures { Closures, Zone }
 import ./labels { Board, Spot }
 import ./places { Place, Places }
 import ./terrain { Terrain }
@@ -77,13 +78,40 @@ pub fn draw(
   }
 
   """
-    <path d="{routes(terrain, places.addresses, arrivals, layout)}" fill="none" stroke="black" stroke-opacity="0.6" stroke-width="2" stroke-dasharray="0.1 4" stroke-linecap="round"/>
+    {outlines(closures.zones, layout)}<path d="{routes(terrain, places.addresses, arrivals, layout)}" fill="none" stroke="black" stroke-opacity="0.6" stroke-width="2" stroke-dasharray="0.1 4" stroke-linecap="round"/>
     <g stroke-width="1.5">
     {circles_below}{squares}{circles_above}</g>
     <g font-size="13" stroke="white" stroke-opacity="0.85" stroke-width="3" stroke-linejoin="round" paint-order="stroke">
     {texts_over_circles}{texts}</g>
 
     """
+}
+
+// A tooltip shows anywhere inside its outline, so small rectangles go over large ones. The rest of
+// the order keeps the picture the same however the file is sorted.
+fn outlines(zones: [Zone], layout: Layout) -> List<Html> {
+  boxes = zones.map(zone => {
+    Area { left, top, right, bottom } = zone.area
+    size = layout.cell_size
+    Outline {
+      x: left * size,
+      y: top * size,
+      width: (right - left + 1) * size,
+      height: (bottom - top + 1) * size,
+      words: zone_caption(zone),
+    }
+  })
+
+  boxes
+    .sorted_by(box => (-box.width * box.height, box.y, box.x, box.width, box.words[..]))
+    .map(box => box.markup())
+}
+
+data Outline { x: Int, y: Int, width: Int, height: Int, words: Text }
+
+fn Outline.markup(self) -> Html {
+  tooltip: Html = "<title>{@words}</title>"
+  "<rect x=\"{@x}\" y=\"{@y}\" width=\"{@width}\" height=\"{@height}\" fill=\"none\" stroke=\"black\" stroke-width=\"1.5\" stroke-dasharray=\"6 3\" pointer-events=\"all\">{tooltip}</rect>\n"
 }
 
 type Square = solid | hollow
@@ -130,6 +158,14 @@ fn caption(address: Place, arrival: Arrival?) -> Text {
   match arrival {
     some(reached) => "{name}, {reached.minutes} min"
     none => "{name}, unreachable"
+  }
+}
+
+fn zone_caption(zone: Zone) -> Text {
+  name = ending_left_to_right(zone.name)
+  match zone.effect {
+    :close => "{name}, closed"
+    :slow(_, digits) => "{name}, +{digits} min"
   }
 }
 

@@ -45,6 +45,13 @@ test "a depot that's shut, by name or by a closure, is hollow and says so" {
   expect markup.contains(`font-weight="bold">North Gate (shut)</text>`)
 }
 
+test "a rectangle's tooltip has its name and its effect" {
+  closed = "slow 4 1 4 2 099999999999999999999 Ice & <snow>\nclose 2 1 3 1 Mill Bridge"
+  markup = drawn("depot 1 1 Yard", closed: closed)
+  expect markup.contains("<title>Ice &amp; &lt;snow&gt;, +99999999999999999999 min</title>")
+  expect markup.contains("<title>Mill Bridge, closed</title>")
+}
+
 test "a route leads to the depot, or to the route that it joins" {
   markup = drawn("depot 1 1 Yard\naddress 2 2 A\naddress 3 1 B\naddress 1 2 C\naddress 4 1 D")
   expect markup.contains(`d="M15 15L5 15L5 5M25 5L25 15L15 15"`)
@@ -64,6 +71,18 @@ fn check_time_is_readable(name: Str) {
 
 test "a name that runs from right to left doesn't take the minutes with it" {
   check_time_is_readable(each("חוות הגליל 7", "مزرعة 12", "Ab\u{202e}c"))
+}
+
+test "nor does it take a rectangle's delay, or reverse the word shut" {
+  name = each("חוות הגליל 7", "Ab\u{202e}c")
+  markup = drawn("depot 1 1 {name}", closed: "shut {name}\nslow 1 1 1 1 3 {name}")
+  texts = markup.split('<').map(element => "{element.cut('>').1 else ""}")
+  names = texts.filter_map(
+    text => (text.strip_suffix(", +3 min") else text.strip_suffix(" (shut)")).map(
+      start => "{start}"
+    )
+  )
+  expect names.size == 3 and names.all(start => typesetting.ends_left_to_right(start))
 }
 
 // Letters and digits of both directions, and every code that changes the direction.

@@ -17,6 +17,7 @@ pub fn check_picture(job: Job, svg: Str) {
   view.check_contour_lines()
   view.check_markers()
   view.check_nothing_hides_depots()
+  view.check_outlines()
   view.check_routes()
   view.check_labels()
   view.check_legend()
@@ -26,7 +27,11 @@ pub fn check_picture(job: Job, svg: Str) {
 fn is_region(shape: Shape) -> Bool { shape.kind is :path and shape.attributes["fill"] != "none" }
 
 fn is_route(shape: Shape) -> Bool { shape.kind is :path and shape.attributes["fill"] == "none" }
-fn is_marker(shape: Shape) -> Bool { shape.kind is not :text and shape.words != "" }
+fn is_outline(shape: Shape) -> Bool { shape.kind is :rect and shape.attributes["fill"] == "none" }
+
+fn is_marker(shape: Shape) -> Bool {
+  shape.kind is not :text and shape.words != "" and not is_outline(shape)
+}
 
 fn View.cell_size(self) -> F64 { (@map.right - @map.left) / F64(@job.columns()) }
 
@@ -141,6 +146,36 @@ fn View.check_nothing_hides_depots(self) {
   }
 }
 
+// Each closed or slow rectangle has a dashed line around its cells, with the right tooltip. It's
+// over the shades and any larger one, and under every marker and label.
+fn View.check_outlines(self) {
+  outlines = @marks().filter(is_outline)
+  expect outlines.size == @job.rectangles().size
+  for rectangle in @job.rectangles() {
+    effect = if rectangle.delay is some(minutes) { "+{minutes} min" } else { "closed" }
+    outline = outlines.first_where(shape => shape.words == "{rectangle.name}, {effect}")
+      else panic("no outline")
+    between = Frame.around([
+      Segment { from: @center(rectangle.corners.0), to: @center(rectangle.corners.1) },
+    ])
+    half = @cell_size() / 2
+    expect outline.frame() == Frame {
+      left: between.left - half,
+      top: between.top - half,
+      right: between.right + half,
+      bottom: between.bottom + half,
+    }
+
+    expect outline.line_width >= 1 and outline.attributes["stroke"] == "black"
+    expect outline.attributes.has("stroke-dasharray")
+      and outline.attributes["pointer-events"] == "all"
+  }
+
+  frames = outlines.map(outline => outline.frame())
+  expect frames.map(frame => (frame.left - frame.right) * (frame.bottom - frame.top)).is_sorted()
+  expect @marks()[..outlines.size].all(is_outline)
+}
+
 // The dots lead from each address to the depot that serves it, in the model's time. No step is
 // drawn twice, and none that isn't on such a route.
 fn View.check_routes(self) {
@@ -208,9 +243,9 @@ fn View.check_legend(self) {
   expect entries.sorted() == expected.sorted()
 }
 
-// Of the other rectangles, one is the background and the rest are markers.
+// Of the other rectangles, one is the background and the rest are markers and outlines.
 fn is_swatch(shape: Shape, page: Page) -> Bool {
-  shape.kind is :rect and not is_marker(shape) and shape.frame() != page.frame
+  shape.kind is :rect and shape.words == "" and shape.frame() != page.frame
 }
 
 fn legend_words(shade: Shade, job: Job) -> Text {
@@ -230,7 +265,8 @@ fn legend_words(shade: Shade, job: Job) -> Text {
 fn View.check_nothing_hides_text(self) {
   expect color_at(@page.shapes, (1, 1)) == "white"
 
-  small = @page.shapes.filter(shape => shape.words != "" or is_swatch(shape, @page))
+  small =
+    @page.shapes.filter(shape => shape.kind is :text or is_marker(shape) or is_swatch(shape, @page))
   frames = small.map(shape => shape.frame())
   for at, shape in small {
     if shape.kind is not :text { continue }
