@@ -26,12 +26,13 @@ Open tmp/valley.svg in a browser. Squares are depots, circles are addresses, and
 | `-o`, `--out FILE` | Where to save the picture. It's required, and can't be one of the inputs. |
 | `-w`, `--band-width MINUTES` | The minutes in each band, 20 by default. |
 | `-n`, `--bands COUNT` | How many bands there are, 4 by default. The last holds all later times. |
+| `-c`, `--closures FILE` | Today's closed roads, slow going and shut depots, to compare with the usual. |
 
 With 10 or fewer bands asked for, a band has the same color on every map, so two maps can be compared. With more, the colors spread over just the bands that are on the map: if there are k of those, they take the colors of `-n k`, in order.
 
 It exits with 2 for bad options or input, and with 3 if output couldn't be written. A map of 3,000 by 3,000 cells takes about 3 seconds and 450 MB. If it's speckled with water or has hundreds of bands, it can take 1 GB, and make a picture of 300 MB that a browser needs minutes to open.
 
-## The two files
+## The terrain and the places
 
 The terrain has a row on each line, with spaces or a tab between cells. A cell is the whole minutes that it takes to cross, which may be 0, or `~` for water, or `^` for a cliff. A courier steps up, down, left or right, and pays for each cell that they enter.
 
@@ -49,6 +50,56 @@ The places file has a column, a row and a name for each depot and address. Colum
 
     depot 1 1 Mill Yard
     address 5 3 Hill Farm
+
+## Closures
+
+When a bridge floods or a depot shuts, list what's changed in a third file, such as examples/valley.closures:
+
+    # close, two opposite corners, name
+    close 41 15 43 16 Mill Bridge
+    close 40 47 45 50 Landslide
+
+    # slow, two opposite corners, extra minutes for each cell, name
+    slow 1 1 20 9 3 Snow
+
+    # shut, a depot's name
+    shut North Gate
+
+It has comments, spacing and names like the places file. It may be empty, and its order doesn't matter.
+- `close COLUMN ROW COLUMN ROW NAME` closes the land in a rectangle, which includes both corners. Nobody enters a closed cell, so an address on one is unreachable, and a depot on one is shut.
+- `slow COLUMN ROW COLUMN ROW MINUTES NAME` adds whole minutes, 0 or more, to each cell of land in a rectangle. Overlaps add up, and closing beats slowing. Water and cliffs stay as they are.
+- `shut NAME` shuts every depot with exactly that name. A shut depot serves nothing, but others may pass through its cell.
+
+Give it with `-c`:
+
+    tmp/main examples/valley.terrain examples/valley.places -o tmp/today.svg -c examples/valley.closures
+
+```
+Address        Depot            Minutes  Usual depot  Usual minutes  Change
+Larch Farm     Mill Yard             57  Mill Yard               35  later
+Ferry Inn      Mill Yard             38  Mill Yard               38  same
+Sheepfold      Mill Yard             44  Mill Yard               44  same
+Heron Island   -            unreachable  -              unreachable  same
+Weir Cottage   Quarry Road           37  Quarry Road             37  same
+High Tor       Quarry Road           57  North Gate              56  moved
+Cider Press    -            unreachable  Quarry Road             44  lost
+The Hermitage  -            unreachable  -              unreachable  same
+
+1 lost, 1 moved, 1 later, 5 same
+```
+
+The first three columns are today's answer, and the usual ones are the answer without closures. Change is the first of these that fits:
+
+| Change | Meaning |
+|-|-|
+| `lost` | It's usually reached, but not today. |
+| `moved` | Another depot serves it, even one with the same name or minutes. |
+| `later` | It takes more minutes. |
+| `same` | Anything else, including an address that's never reached. |
+
+The picture shows today's bands, routes and minutes. Closed land is teal, and a shut depot is a hollow square. Each rectangle has a dashed outline, and pointing inside it shows its name.
+
+The file is refused for any other line, a corner off the map, a `shut` name that no depot has, or delays that take the open land's total cost over 2^63 - 1 minutes. If every depot is shut, that's no error, and everything is unreachable.
 
 ## What's proved
 

@@ -27,6 +27,17 @@ expect_row 'Tie West 1998'
 expect_row 'Farm East 600'
 expect_shades 20
 
+# 100,000 delays that each cover the whole plain, a wall across it, and East shut.
+{
+  awk 'BEGIN { for (n = 0; n < 100000; n++) print "slow 1 1 1000 1000 1 Snow", n }'
+  printf '%s\n' 'close 1 500 1000 500 Wall' 'shut East'
+} > closures
+"$PROGRAM" plain places -o map.svg -c closures > table
+expect_row 'Tie West 99901998 West 1998 later'
+expect_row 'Farm - unreachable East 600 lost'
+expect_row '1 lost, 0 moved, 1 later, 0 same'
+expect_shades 4
+
 # One road that winds between cliffs for half a million cells, with 10,000 addresses along it.
 grid 'y % 2 == 1 || (y % 4 == 2 && x == 1000) || (y % 4 == 0 && x == 1) ? 1 : "^"' > winding
 {
