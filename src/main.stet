@@ -73,20 +73,57 @@ fn run(options: Options) {
     }
   }
 
-  claim before picture.svg(drawn, marked, times, _) {
+  claim before picture.svg(drawn, marked, times, _, _) {
+    if options.closures is none {
+      any place_lists.parse(_, ground) returned parsed {
+        drawn == ground
+          and marked == parsed
+          and any travel.arrivals(searched, starts) returned found {
+            searched == ground
+              and starts == marked.depots.map(depot => depot.cell)
+              and identical(times, found)
+          }
+      }
+    }
+  }
+
+  // With closures, the usual times are the same as without, and today's are planned from the same
+  // terrain and depots.
+  claim before report.comparison(listed, times, today) {
     any place_lists.parse(_, ground) returned parsed {
-      drawn == ground
-        and marked == parsed
-        and any travel.arrivals(searched, starts) returned found {
+      listed == parsed
+        and (any travel.arrivals(searched, starts) returned found {
           searched == ground
-            and starts == marked.depots.map(depot => depot.cell)
+            and starts == listed.depots.map(depot => depot.cell)
             and identical(times, found)
+        })
+        and any plans.plan(changed, depots, closures) returned planned {
+          changed == ground
+            and depots == parsed.depots
+            and planned is some(same)
+            and identical(same, today)
+            and any closure_lists.parse(_, _, _) returned read { identical(closures, read) }
         }
     }
   }
 
+  claim before picture.svg(drawn, marked, times, _, shown) {
+    if options.closures is not none {
+      any place_lists.parse(_, ground) returned parsed {
+        marked == parsed and any plans.plan(changed, depots, closures) returned planned {
+          changed == ground
+            and depots == parsed.depots
+            and identical(closures, shown)
+            and planned is some(today)
+            and drawn == today.terrain
+            and identical(times, today.arrivals)
+        }
+      }
+    }
+  }
+
   // The picture has the bands that the options ask for.
-  claim before picture.svg(_, _, _, shown) {
+  claim before picture.svg(_, _, _, shown, _) {
     shown.width == options.band_width and shown.count == options.bands
   }
 

@@ -3,13 +3,40 @@ import ./areas { Layer }
 import ./closures { Closures, Zone }
 import ./places { Place }
 import ./terrain { Ground, Minutes, Terrain }
-import ./travel { Arrival }
+import ./travel { Arrival, can_be_driven, is_route, route_minutes }
 
 // An arrival's depot is a position in `open_depots`, which keep the order that they were listed in.
 pub data Plan { terrain: Terrain, open_depots: List<Place>, arrivals: List<Arrival?> }
 
 // Returns none if the delays make the open land cost more than a terrain may.
 pub fn plan(usual: Terrain, depots: [Place], closures: Closures) -> Plan? {
+  proved require every depot in depots { usual.is_land(depot.cell) }
+
+  claim if result is some(today) { is_changed_by(closures.zones, usual, today.terrain) }
+  claim if result is some(today) {
+    today.open_depots == depots.filter(depot => is_open(depot, closures, usual))
+  }
+
+  // So all that's proved of the search holds for today's terrain and the open depots.
+  claim if result is some(today) {
+    identical(
+      today.arrivals,
+      travel.arrivals(today.terrain, today.open_depots.map(depot => depot.cell)),
+    )
+  }
+
+  // No route enters a closed cell, or starts at a shut depot.
+  claim if result is some(today) {
+    every cell in 0..today.arrivals.size {
+      if today.arrivals[cell] is some(arrival) {
+        arrival.depot < today.open_depots.size
+          and arrival.route.first() == today.open_depots[arrival.depot].cell
+          and not closures.shut_names.has(today.open_depots[arrival.depot].name)
+          and every step in arrival.route { not is_closed(closures.zones, usual, step) }
+      }
+    }
+  }
+
   terrain = try changed_terrain(usual, closures.zones)
   open_depots = depots.filter(depot => not closures.shuts(depot, terrain))
   arrivals = travel.arrivals(terrain, open_depots.map(depot => depot.cell))
@@ -17,10 +44,16 @@ pub fn plan(usual: Terrain, depots: [Place], closures: Closures) -> Plan? {
 }
 
 fn changed_terrain(usual: Terrain, zones: [Zone]) -> Terrain? {
+  claim if result is some(today) { is_changed_by(zones, usual, today) }
+
   closings = areas.totals(usual, zones.map(closing_layer))
   delays = areas.totals(usual, zones.map(delay_layer))
   var cells = copy usual.cells
   for cell, ground in usual.cells {
+    invariant cells.size == usual.cells.size
+    invariant every done in 0..cell { is_ground_after(zones, usual, done, cells[done]) }
+    invariant every rest in cell..cells.size { cells[rest] == usual.cells[rest] }
+
     :land(cost) = ground else continue
     cells[cell] = if closings[cell] > 0 {
       :closed
@@ -38,4 +71,87 @@ fn closing_layer(zone: Zone) -> Layer {
 
 fn delay_layer(zone: Zone) -> Layer {
   Layer { area: zone.area, amount: if zone.effect is :slow(minutes, _) { minutes } else { 0 } }
+}
+
+// Whether the cell is in any rectangle that's closed.
+spec fn is_closed(zones: [Zone], map: Terrain, cell: Int) -> Bool {
+  any zone in zones {
+    zone.effect is :close and zone.area.covers(cell % map.width, cell / map.width)
+  }
+}
+
+spec fn delay_at(zones: [Zone], map: Terrain, cell: Int) -> Int {
+  zones.sum(
+    zone => if zone.effect is :slow(minutes, _)
+        and zone.area.covers(cell % map.width, cell / map.width) {
+      Int(minutes)
+    } else {
+      0
+    }
+  )
+}
+
+spec fn is_open(depot: Place, closures: Closures, map: Terrain) -> Bool {
+  not closures.shut_names.has(depot.name) and not is_closed(closures.zones, map, depot.cell)
+}
+
+// Land is closed or else slowed by every delay over it, and other ground stays as it is.
+spec fn is_ground_after(zones: [Zone], usual: Terrain, cell: Int, ground: Ground) -> Bool {
+  if not usual.is_land(cell) {
+    0 <= cell < usual.cells.size and ground == usual.cells[cell]
+  } else if is_closed(zones, usual, cell) {
+    ground is :closed
+  } else {
+    ground is :land(minutes) and minutes == usual.cost(cell) + delay_at(zones, usual, cell)
+  }
+}
+
+spec fn is_changed_by(zones: [Zone], usual: Terrain, today: Terrain) -> Bool {
+  today.width == usual.width
+    and today.cells.size == usual.cells.size
+    and every cell in 0..usual.cells.size { is_ground_after(zones, usual, cell, today.cells[cell]) }
+}
+
+// Nothing is reached sooner than usual, or reached only today.
+pub proof fn today_is_never_sooner(
+  usual: Terrain,
+  depots: [Place],
+  closures: Closures,
+  cell: Size,
+) {
+  require every depot in depots { usual.is_land(depot.cell) }
+  require cell < usual.cells.size
+
+  claim if plan(usual, depots, closures) is some(today) and today.arrivals[cell] is some(now) {
+    travel.arrivals(usual, depots.map(depot => depot.cell))[cell] is some(before)
+      and before.minutes <= now.minutes
+  }
+
+  if plan(usual, depots, closures) is some(today) and today.arrivals[cell] is some(now) {
+    starts = depots.map(depot => depot.cell)
+    prove can_be_driven(
+      today.terrain,
+      today.open_depots.map(depot => depot.cell),
+      today.arrivals,
+      cell,
+    )
+    route_is_usual(closures.zones, usual, today.terrain, now.route)
+    prove depots.has(today.open_depots[now.depot])
+    prove starts.has(now.route[0])
+    travel.search_is_unbeaten(usual, starts, now.route)
+  }
+}
+
+// Any route that can be driven today can usually be driven, and usually takes no longer.
+proof fn route_is_usual(zones: [Zone], usual: Terrain, today: Terrain, route: [Size]) {
+  require is_changed_by(zones, usual, today), is_route(today, route)
+
+  claim is_route(usual, route) and route_minutes(usual, route) <= route_minutes(today, route)
+
+  prove every at in 1..route.size { usual.are_adjacent(route[at - 1], route[at]) } by {
+    unfold usual.are_adjacent(route[at - 1], route[at])
+    unfold today.are_adjacent(route[at - 1], route[at])
+  }
+
+  sum_le(route[1..], cell => usual.cost(cell), cell => today.cost(cell))
 }

@@ -35,11 +35,31 @@ fn comparison_rows(
   today: Plan,
   changes: [Change],
 ) -> List<List<Text>> {
+  require changes.size == places.addresses.size
+
+  claim result.size == 1 + places.addresses.size
+  claim every at in 0..changes.size {
+    result[1 + at].size == 6
+      and result[1 + at][..3]
+        == table_rows(Places { ..places, depots: today.open_depots }, today.arrivals)[1 + at]
+      and result[1 + at][3..5] == table_rows(places, usual)[1 + at][1..]
+      and result[1 + at][5] == changes[at].name
+  }
+
   usual_rows = table_rows(places, usual)
-  var rows = table_rows(Places { ..places, depots: today.open_depots }, today.arrivals)
-  rows[0].append(["Usual depot", "Usual minutes", "Change"])
+  today_rows = table_rows(Places { ..places, depots: today.open_depots }, today.arrivals)
+  var rows: List<List<Text>> = [today_rows[0] + ["Usual depot", "Usual minutes", "Change"]]
   for at, change in changes {
-    rows[1 + at].append([usual_rows[1 + at][1], usual_rows[1 + at][2], change.name])
+    invariant rows.size == 1 + at
+    invariant every done in 0..at {
+      rows[1 + done].size == 6
+        and rows[1 + done][..3] == today_rows[1 + done]
+        and rows[1 + done][3..5] == usual_rows[1 + done][1..]
+        and rows[1 + done][5] == changes[done].name
+    }
+
+    (now, before) = (today_rows[1 + at], usual_rows[1 + at])
+    rows.push([now[0], now[1], now[2], before[1], before[2], change.name])
   }
 
   rows

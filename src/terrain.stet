@@ -96,8 +96,13 @@ fn parse_ground(word: Str, line: Int, column: Int) -> Ground {
 pub fn Terrain.with_cells(self, take cells: List<Ground>) -> Terrain? {
   require cells.size == @cells.size
 
+  claim (result is none) == (total_cost(cells) > Int.max_value())
+  claim if result is some(other) { other.width == @width and other.cells == cells }
+
   var total = 0
-  for ground in cells {
+  for at, ground in cells {
+    invariant total == total_cost(cells[..at])
+
     if ground is :land(cost) { total = try total.checked_add(cost) }
   }
 

@@ -23,6 +23,7 @@ pub fn arrivals(terrain: Terrain, depots: [Size]) -> List<Arrival?> {
   claim result.size == terrain.cells.size
   claim every cell in depots { is_start(result[cell]) }
   claim is_chained(terrain, depots, result)
+  claim every cell in 0..result.size { has_no_shortcut_from(terrain, result, cell) }
   claim terminates
   claim never panics
 

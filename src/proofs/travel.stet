@@ -82,6 +82,17 @@ proof fn no_route_is_quicker(terrain: Terrain, depots: [Size], found: [Arrival?]
   }
 }
 
+// The search's own claim is about routes that fit in memory. This one also covers an arrival's
+// `route`, which only proofs have.
+pub proof fn search_is_unbeaten(terrain: Terrain, depots: [Size], route: [Size]) {
+  require every cell in depots { terrain.is_land(cell) }
+  require is_route(terrain, route), depots.has(route[0])
+
+  claim is_no_quicker(terrain, arrivals(terrain, depots), route)
+
+  no_route_is_quicker(terrain, depots, arrivals(terrain, depots), route)
+}
+
 proof fn no_route_wins_a_tie(
   terrain: Terrain,
   depots: [Size],
