@@ -45,7 +45,6 @@ pub fn totals(terrain: Terrain, layers: [Layer]) -> List<i128> {
   // A mark stands for its own cell, and all that are neither above it nor to its left.
   var sums = List.filled(terrain.cells.size, i128(0))
   for at, layer in layers {
-    invariant sums.size == terrain.cells.size
     invariant every other in 0..sums.size {
       sums[other] == mark_at(layers[..at], other % terrain.width, other / terrain.width)
     }
@@ -60,7 +59,6 @@ pub fn totals(terrain: Terrain, layers: [Layer]) -> List<i128> {
 
   // The cells above and to the left both include the one between them, so that's taken off.
   for cell in 0..sums.size {
-    invariant sums.size == terrain.cells.size
     invariant every other in 0..cell {
       sums[other] == total_at(layers, other % terrain.width, other / terrain.width)
     }

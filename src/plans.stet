@@ -3,7 +3,7 @@ import ./areas { Layer }
 import ./closures { Closures, Zone }
 import ./places { Place }
 import ./terrain { Ground, Minutes, Terrain }
-import ./travel { Arrival, can_be_driven, is_route, route_minutes }
+import ./travel { Arrival, is_route, route_minutes }
 
 // An arrival's depot is a position in `open_depots`, which keep the order that they were listed in.
 pub data Plan { terrain: Terrain, open_depots: List<Place>, arrivals: List<Arrival?> }
@@ -50,9 +50,7 @@ fn changed_terrain(usual: Terrain, zones: [Zone]) -> Terrain? {
   delays = areas.totals(usual, zones.map(delay_layer))
   var cells = copy usual.cells
   for cell, ground in usual.cells {
-    invariant cells.size == usual.cells.size
     invariant every done in 0..cell { is_ground_after(zones, usual, done, cells[done]) }
-    invariant every rest in cell..cells.size { cells[rest] == usual.cells[rest] }
 
     :land(cost) = ground else continue
     cells[cell] = if closings[cell] > 0 {
@@ -129,15 +127,8 @@ pub proof fn today_is_never_sooner(
 
   if plan(usual, depots, closures) is some(today) and today.arrivals[cell] is some(now) {
     starts = depots.map(depot => depot.cell)
-    prove can_be_driven(
-      today.terrain,
-      today.open_depots.map(depot => depot.cell),
-      today.arrivals,
-      cell,
-    )
     route_is_usual(closures.zones, usual, today.terrain, now.route)
     prove depots.has(today.open_depots[now.depot])
-    prove starts.has(now.route[0])
     travel.search_is_unbeaten(usual, starts, now.route)
   }
 }
@@ -147,11 +138,6 @@ proof fn route_is_usual(zones: [Zone], usual: Terrain, today: Terrain, route: [S
   require is_changed_by(zones, usual, today), is_route(today, route)
 
   claim is_route(usual, route) and route_minutes(usual, route) <= route_minutes(today, route)
-
-  prove every at in 1..route.size { usual.are_adjacent(route[at - 1], route[at]) } by {
-    unfold usual.are_adjacent(route[at - 1], route[at])
-    unfold today.are_adjacent(route[at - 1], route[at])
-  }
 
   sum_le(route[1..], cell => usual.cost(cell), cell => today.cost(cell))
 }

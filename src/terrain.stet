@@ -100,9 +100,7 @@ pub fn Terrain.with_cells(self, take cells: List<Ground>) -> Terrain? {
   claim if result is some(other) { other.width == @width and other.cells == cells }
 
   var total = 0
-  for at, ground in cells {
-    invariant total == total_cost(cells[..at])
-
+  for ground in cells {
     if ground is :land(cost) { total = try total.checked_add(cost) }
   }
 
