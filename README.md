@@ -30,7 +30,7 @@ Open tmp/valley.svg in a browser. Squares are depots, circles are addresses, and
 
 With 10 or fewer bands asked for, a band has the same color on every map, so two maps can be compared. With more, the colors spread over just the bands that are on the map: if there are k of those, they take the colors of `-n k`, in order.
 
-It exits with 2 for bad options or input, and with 3 if output couldn't be written. A map of 3,000 by 3,000 cells takes about 3 seconds and 450 MB. If it's speckled with water or has hundreds of bands, it can take 1 GB, and make a picture of 300 MB that a browser needs minutes to open.
+It exits with 2 for bad options or input, and with 3 if output couldn't be written. A map of 3,000 by 3,000 cells takes about 3 seconds and 450 MB, and nearly twice that with closures. If it's speckled with water or has hundreds of bands, it can take 1 GB, and make a picture of 300 MB that a browser needs minutes to open.
 
 ## The terrain and the places
 
@@ -110,23 +110,31 @@ For every terrain and places file that's accepted, the search ends without a cra
 - Of depots that are equally near, the one that's listed first serves the cell. A route doesn't count in a tie if it enters a depot's cell that costs 0, since that depot serves its own cell and what's behind it.
 - A cell has a time exactly if some route from a depot reaches it, so water, cliffs and cut-off land have none.
 
-And of what's done with those times:
-- A cell with a time is put in the band that's its time divided by the band width, capped at the last. A cell with none is put in no band, and is classed as water, a cliff or cut-off land, whichever it is.
-- The code for the table and for the picture is given all the places that were read, and the times from their depots. The picture's is also given the band width and count from the options.
-- The table's rows have each address in order, with the name of the depot that serves it and its minutes, or else "unreachable".
+For every closures file that's accepted:
+- Today's terrain has the land in each `close` rectangle closed, and all other land slowed by the sum of the delays over it. Water and cliffs are unchanged. The open depots are those that are neither named by `shut` nor on a closed cell, in their usual order.
+- All that's said of the times above holds for that terrain and those depots.
+- No cell is reached sooner than usual, or reached only today.
+- None of today's routes enters a closed cell or starts at a shut depot.
 
-The proofs start from the grid and the places as they were read, and stop at the table's rows and each cell's band.
+And of what's done with those times:
+- A cell with a time is put in the band that's its time divided by the band width, capped at the last. A cell with none is put in no band, and is classed as water, a cliff, closed land or cut-off land, whichever it is.
+- The code for the table and for the picture is given all the places that were read, and the times from their depots. With closures, the picture's is given today's terrain and times instead, and the table's both today's times and the usual ones. The picture's is also given the band width and count from the options.
+- The table's rows have each address in order, with the name of the depot that serves it and its minutes, or else "unreachable". With closures, that's today's answer, and the usual columns have the same words and numbers as the table without them.
+
+The proofs start from the grid, the places and the closures as they were read, and stop at the table's rows and each cell's band.
 
 ## What's only tested or checked
 
 - Reading the files and options is tested: that good ones are accepted, and that the costs, names and positions are the ones written. Every way to leave cells blank in a spreadsheet of 3 by 4 is tested to keep each cell in its place or be refused. It's only proved that an accepted terrain is a rectangle whose costs can't overflow, and that accepted places are on the map, with at least one depot and every depot on land.
-- Lining up and printing the table are tested, by comparing the whole command with a slow model on generated maps.
+- It's tested that closures are refused for their delays only when the open land's total is over the limit, and that their order changes neither the table nor the picture.
+- The Change column, the count, and lining up and printing the table are tested, by comparing the whole command with a slow model on generated maps.
 - Drawing is tested. The tests read the saved SVG back, work out where each shape lands on the page, and compare that with the model, at four sizes of cell. They check that:
   - nothing is cut off, and the center of each cell has its band's color or an unreachable one;
   - a thin line runs between two cells exactly if their shades differ;
   - each place has its marker on its cell, no address hides a depot, and the dots lead from each address to its depot in the time that's given;
+  - shut depots are hollow and under the open ones, and each closed or slow rectangle has its outline and tooltip, under the markers and labels;
   - the legend has the right words for each color on the map, and no text runs into another or a marker, except that a depot's label may cover addresses.
-- On generated towns, it's tested that a depot is named wherever other depots and the page's edge leave room with a few pixels to spare, that it only covers addresses if there's no free room, and that addresses never cost a map's only depot its name.
+- On generated towns, it's tested that a depot is named wherever other depots and the page's edge leave room with a few pixels to spare, that it only covers addresses if there's no free room, and that addresses never cost a map's only depot its name. The same goes for shut depots, whose labels never take room from an open one's.
 - It's also tested that a label leaves room for capitals and wide characters, and that a name that runs from right to left doesn't move or reverse the minutes after it.
 - That reader is the tests' own and not a browser, and it takes text to be as wide as in bold Arial. In a wider font, labels may touch. Lines are smoothed, so near a band's edge a cell's corners may take its neighbor's color. Up to 100 bands on a map are tested to have a color each, darker than the last, however many were asked for. With more on the map, two may share one.
 - Saving is tested: the picture never overwrites an input, and a crash or a failing disk leaves the old picture or the whole new one.
