@@ -56,12 +56,28 @@ fn label_of(page: Page, name: Str) -> Shape? {
   page.shapes.first_where(shape => shape.kind is :text and shape.words == name)
 }
 
+// A label's length is a generous guess, which gives each of the narrow characters in " (shut)" 8
+// pixels. This is how much of that room they leave empty.
+fn unused_room(words: Str) -> F64 {
+  if words.ends_with(" (shut)") { 7 * 8 - typesetting.width(" (shut)", 13) } else { 0 }
+}
+
+fn reserved_frame(shape: Shape) -> Frame {
+  frame = shape.frame()
+  if shape.kind is not :text { return frame }
+  if shape.attributes["text-anchor"] == "start" {
+    Frame { ..frame, right: frame.right + unused_room(shape.words) }
+  } else {
+    Frame { ..frame, left: frame.left - unused_room(shape.words) }
+  }
+}
+
 // The spots on the page beside a depot that are clear of these shapes. Each has a few pixels to
 // spare, for the label's halo and a wider font.
 fn clear_spots(page: Page, depot: Shape, obstacles: [Shape]) -> List<Frame> {
   (x, y) = depot.frame().center()
-  width = typesetting.width(depot.words, 13)
-  frames = obstacles.map(shape => shape.frame()).filter(frame => frame != depot.frame())
+  width = typesetting.width(depot.words, 13) + unused_room(depot.words)
+  frames = obstacles.map(reserved_frame).filter(frame => frame != depot.frame())
   var spots = List<Frame>()
   for middle in [y - 16, y, y + 16] {
     for left in [x + 10, x - 10 - width] {
@@ -153,4 +169,12 @@ test "addresses never cost the only depot its name when it's shut" (town: Town, 
   name = "D".repeat(Int(length) / 2 + 1)
   expect (label_of(town.page([name], town.houses(), [name]), "{name} (shut)") is none)
     == (label_of(town.page([name], [], [name]), "{name} (shut)") is none)
+}
+
+test "a shut depot keeps off all the room that another's label has reserved" {
+  town = Town { plain: :medium, side: :right, spacing: 1, depot_picks: [0, 0, 6, 0, 0, 0, 0, 0] }
+  names = List.filled_by(8, at => "D{at}")
+  page = town.page(names, town.houses(), names[..6])
+  check_labels(page, names[..6].map(name => "{name} (shut)") + copy names[6..])
+  expect label_of(page, "D2 (shut)") is not none
 }
