@@ -1,7 +1,7 @@
 # Notes
 
 ## Open questions about the spec
-None.
+- **Should a crawl ever make a cell quicker than usual?** The ticket for `crawl` says that each cell takes the crawl's minutes. But a crawl of 5 over a marsh of 9 would then make addresses sooner, which rule 15 forbids, and the Change column has no word for that. So a cell keeps its usual minutes wherever the crawl and the delays on top of it come to less. Under a crawl of 5 and a delay of 3, a cell of 7 takes 8, as the ticket says, and a cell of 9 takes 9. That's decided for each cell, even if the route as a whole would be later anyway.
 
 ## Rules that must always hold
 With closures, the rules for times, ties and bands are about the changed terrain and the open depots.
@@ -20,16 +20,18 @@ With closures, the rules for times, ties and bands are about the changed terrain
 12. In a terrain that's accepted, every cell is in the column and row where my spreadsheet had it. There are two exceptions: an empty cell in a sheet of one column, and a cell with a space in it, such as `1 000`.
 13. Addresses, however many, never leave a map's only depot without the name that it would have had without them.
 14. Where the legend lists up to 100 bands, each has its own color, and later ones are darker.
-15. No closure, delay or shut depot ever makes an address sooner than usual, or reaches one that usually isn't reached.
+15. No closure, delay, crawl or shut depot ever makes an address sooner than usual, or reaches one that usually isn't reached.
 16. None of today's routes enters a closed cell or starts at a shut depot.
 17. The usual columns are exactly what I get without `--closures`.
+18. A crawl changes the cost of no cell outside its rectangle.
 
 ## Other rules
 - Two depots may share a cell, and then the first serves it. Places may share a name.
 - A line of any file may end with LF, CR LF or CR.
 - An address may be on water or a cliff. It's reported as unreachable.
-- A terrain is refused if its costs add up to more than 2^63 - 1 minutes, so that no time can overflow. So are delays that take the open land over that. A delay of any size is accepted if it only covers water, cliffs and closed land.
-- A delay is written in digits alone, like a terrain's costs, so `+3` is refused.
+- A terrain is refused if its costs add up to more than 2^63 - 1 minutes, so that no time can overflow. So are delays and crawls that take the open land over that. A delay or a crawl of any size is accepted if it only covers water, cliffs and closed land.
+- A delay or a crawl's minutes are written in digits alone, like a terrain's costs, so `+3` is refused.
+- Land under crawls takes the minutes of the slowest one plus any delays, or its usual minutes if those are more. A crawl's tooltip gives its own minutes either way.
 - The order of a closures file changes neither the table nor the picture. A line may be repeated, and a repeated `slow` counts each time.
 - The legend lists only the bands that are on the map.
 - A cell is drawn from 4 to 64 pixels wide, so a map of more than 250 cells a side makes a picture that scrolls.
