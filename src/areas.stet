@@ -1,4 +1,4 @@
-// Rectangles of cells, and the sum of what they lay on each cell of a map.
+// Rectangles of cells, and the sum or the largest of what they lay on each cell of a map.
 import ./terrain { Terrain }
 
 // Columns and rows count from 0, and all four edges are included.
@@ -74,4 +74,58 @@ pub fn totals(terrain: Terrain, layers: [Layer]) -> List<i128> {
   }
 
   sums
+}
+
+// The largest amount that's laid on each cell, or none where no layer is. The rows are halved until
+// a layer spans a part of them, and then the columns, so a large layer is only met in a few parts.
+pub fn peaks(terrain: Terrain, layers: [Layer]) -> List<u64?> {
+  var found = List<u64?>()
+  found.reserve(terrain.cells.size)
+  add_rows(edit found, 0, terrain.height - 1, layers, List.filled(terrain.width, none))
+  found
+}
+
+// Adds the peaks of the rows from `top` to `bottom`. `base` has those of the layers that span more.
+fn add_rows(edit found: List<u64?>, top: Size, bottom: Size, layers: [Layer], base: [u64?]) {
+  var line = copy base
+  spanning = layers.filter(layer => layer.area.top <= top and bottom <= layer.area.bottom)
+  raise_columns(edit line, 0, base.size - 1, spanning, none)
+
+  partial = layers.filter(layer => has_end_within(layer.area.top, layer.area.bottom, top, bottom))
+  if partial.is_empty() {
+    for _ in top..=bottom { found.extend(line) }
+    return
+  }
+
+  middle = (top + bottom) / 2
+  add_rows(edit found, top, middle, partial, line)
+  add_rows(edit found, middle + 1, bottom, partial, line)
+}
+
+// Raises the columns from `left` to `right` to the layers over them, and to at least `base`.
+fn raise_columns(edit line: [u64?], left: Size, right: Size, layers: [Layer], base: u64?) {
+  var peak = base
+  for layer in layers {
+    if layer.area.left <= left and right <= layer.area.right { peak = raised(peak, layer.amount) }
+  }
+
+  partial = layers.filter(layer => has_end_within(layer.area.left, layer.area.right, left, right))
+  if partial.is_empty() {
+    amount = peak else return
+    for column in left..=right { line[column] = raised(line[column], amount) }
+    return
+  }
+
+  middle = (left + right) / 2
+  raise_columns(edit line, left, middle, partial, peak)
+  raise_columns(edit line, middle + 1, right, partial, peak)
+}
+
+// Whether `first` to `last` takes in some of `low` to `high`, but not all.
+fn has_end_within(first: Size, last: Size, low: Size, high: Size) -> Bool {
+  low < first <= high or low <= last < high
+}
+
+fn raised(peak: u64?, amount: u64) -> u64 {
+  if peak is some(other) { max(other, amount) } else { amount }
 }

@@ -36,3 +36,40 @@ test "each cell gets the sum of the layers over it" (sample: Sample, picks: List
 
   expect totals(terrain, layers) == expected
 }
+
+test "the largest layer counts where they overlap, and one of 0 is still a layer" {
+  terrain = terrains.parse("1 1 1\n1 ~ 1\n1 1 1")
+  layers = [
+    Layer { area: between(terrain, 1, 5), amount: 3 },
+    Layer { area: between(terrain, 4, 6), amount: 10 },
+    Layer { area: between(terrain, 5, 8), amount: 0 },
+  ]
+
+  expect peaks(terrain, layers) == [none, 3, 3, 10, 10, 3, 10, 10, 0]
+}
+
+type Side = Int where 1 <= it <= 20
+
+test "each cell gets the largest of the layers over it" (
+  width: Side,
+  height: Side,
+  picks: List<(u16, u16, u64)>,
+) {
+  terrain = terrains.parse("{"1 ".repeat(width)}\n".repeat(height))
+  count = width * height
+  layers = picks.map(((a, b, amount)) => Layer {
+    area: between(terrain, Size(Int(a) % count), Size(Int(b) % count)),
+    amount,
+  })
+
+  var expected: List<u64?> = List.filled(count, none)
+  for layer in layers.sorted_by(layer => layer.amount) {
+    for row in layer.area.top..=layer.area.bottom {
+      for column in layer.area.left..=layer.area.right {
+        expected[row * width + column] = layer.amount
+      }
+    }
+  }
+
+  expect peaks(terrain, layers) == expected
+}
