@@ -3,8 +3,8 @@ import ./areas { Area }
 import ./places { Place }
 import ./terrain { Terrain }
 
-// A delay keeps its digits, since one that covers no open land may be too large for `minutes`.
-pub type Effect = close | slow(minutes: u64, digits: Text)
+// Minutes keep their digits, since those that cover no open land may be too large for a u64.
+pub type Effect = close | slow(minutes: u64, digits: Text) | crawl(minutes: u64, digits: Text)
 
 pub data Zone { name: Text, area: Area, effect: Effect }
 pub data Closures { zones: List<Zone> = [], shut_names: Set<Text> = Set() }
@@ -21,15 +21,15 @@ pub type ClosuresError =
 
 pub fn ClosuresError.message(self) -> Text {
   match self {
-    :bad_line(line) => "line {line}: expected close COLUMN ROW COLUMN ROW NAME, slow COLUMN ROW COLUMN ROW MINUTES NAME or shut NAME"
+    :bad_line(line) => "line {line}: expected close COLUMN ROW COLUMN ROW NAME, slow COLUMN ROW COLUMN ROW MINUTES NAME, crawl COLUMN ROW COLUMN ROW MINUTES NAME or shut NAME"
     :off_the_map(line, columns, rows) =>
       "line {line}: the map only has columns 1 to {columns} and rows 1 to {rows}"
     :unknown_depot(line) => "line {line}: no depot has this name"
   }
 }
 
-// Reads lines such as "close 41 15 43 16 Mill Bridge", "slow 1 1 20 9 3 Snow" and "shut North
-// Gate".
+// Reads lines such as "close 41 15 43 16 Mill Bridge", "slow 1 1 20 9 3 Snow", "crawl 17 14 30 18 5
+// Road works" and "shut North Gate".
 pub fn parse(text: Str, terrain: Terrain, depots: [Place]) -> Closures {
   depot_names = Set.of(depots.map(depot => depot.name))
   var closures = Closures {}
@@ -42,8 +42,14 @@ pub fn parse(text: Str, terrain: Terrain, depots: [Place]) -> Closures {
         area = parse_area(words[1..5], line, terrain)
         closures.zones.push(Zone { name: words[5..].join(" "), area, effect: :close })
       }
-      ["slow", _, _, _, _, delay, _, ..] => {
-        effect = parse_delay(delay, line)
+      ["slow" | "crawl", _, _, _, _, _, _, ..] => {
+        (minutes, digits) = parse_minutes(words[5], line)
+        effect: Effect = if words[0] == "slow" {
+          :slow(minutes, digits)
+        } else {
+          :crawl(minutes, digits)
+        }
+
         area = parse_area(words[1..5], line, terrain)
         closures.zones.push(Zone { name: words[6..].join(" "), area, effect })
       }
@@ -73,12 +79,13 @@ fn parse_corner(column_word: Str, row_word: Str, line: Int, terrain: Terrain) ->
     else fail ClosuresError.off_the_map(line, terrain.width, terrain.height)
 }
 
-fn parse_delay(word: Str, line: Int) -> Effect {
+// Returns the minutes, and their digits without leading zeros.
+fn parse_minutes(word: Str, line: Int) -> (u64, Text) {
   if not word.bytes.all(byte => byte.is_digit()) { fail ClosuresError.bad_line(line) }
   match word.to_u64() {
-    some(minutes) => :slow(minutes, "{minutes}")
+    some(minutes) => (minutes, "{minutes}")
 
     // The largest u64 has the same effect, since it's also more than a whole terrain may cost.
-    none => :slow(u64.max_value(), word[word.bytes.skip(0, "0")..])
+    none => (u64.max_value(), word[word.bytes.skip(0, "0")..])
   }
 }

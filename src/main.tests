@@ -496,6 +496,171 @@ test "delays add up, and closing beats slowing" with scenarios {
   })
 }
 
+test "a crawl sets the minutes of each cell under it" with scenarios {
+  terrain = "1 1 2 1 5 1\n"
+  listed = """
+    depot 1 1 Mill Yard
+    address 2 1 Bakery
+    address 3 1 Chapel
+    address 4 1 Forge
+    address 5 1 School
+    address 6 1 Hill Farm
+    """
+
+  closed = "crawl 3 1 5 1 5 Road works\n"
+  with_tool(() => {
+    expect compared(terrain, listed, closed) == [
+      "Address    Depot      Minutes  Usual depot  Usual minutes  Change",
+      "Bakery     Mill Yard        1  Mill Yard                1  same",
+      "Chapel     Mill Yard        6  Mill Yard                3  later",
+      "Forge      Mill Yard       11  Mill Yard                4  later",
+      "School     Mill Yard       16  Mill Yard                9  later",
+      "Hill Farm  Mill Yard       17  Mill Yard               10  later",
+      "",
+      "0 lost, 0 moved, 4 later, 1 same",
+    ]
+  })
+}
+
+test "a crawl can move an address to another depot" with scenarios {
+  terrain = """
+    1 1 1 1 1 1 1
+    2 2 2 2 ^ ^ 4
+    """
+
+  listed = """
+    depot 1 1 Mill Yard
+    depot 7 2 Quarry Road
+    address 3 1 Market Hall
+    address 4 1 Forge
+    address 5 1 Ferry Inn
+    address 2 2 Bakery
+    """
+
+  closed = "# Saturday\r\ncrawl\t3 1  2 1 6 Street   market\r\n"
+  with_tool(() => {
+    expect compared(terrain, listed, closed) == [
+      "Address      Depot        Minutes  Usual depot  Usual minutes  Change",
+      "Market Hall  Quarry Road       10  Mill Yard                2  moved",
+      "Forge        Quarry Road        4  Mill Yard                3  moved",
+      "Ferry Inn    Quarry Road        3  Quarry Road              3  same",
+      "Bakery       Mill Yard          4  Mill Yard                3  later",
+      "",
+      "0 lost, 2 moved, 1 later, 1 same",
+    ]
+  })
+}
+
+test "where crawls overlap, the slowest counts" with scenarios {
+  terrain = "1 1 2 1 2 1\n"
+  listed = """
+    depot 1 1 Mill Yard
+    address 2 1 Bakery
+    address 3 1 Chapel
+    address 4 1 Forge
+    address 5 1 School
+    address 6 1 Hill Farm
+    """
+
+  closed = """
+    crawl 3 1 4 1 7 Convoy
+    crawl 2 1 5 1 4 Road works
+    crawl 2 1 5 1 4 Road works
+    """
+
+  with_tool(() => {
+    expect compared(terrain, listed, closed) == [
+      "Address    Depot      Minutes  Usual depot  Usual minutes  Change",
+      "Bakery     Mill Yard        4  Mill Yard                1  later",
+      "Chapel     Mill Yard       11  Mill Yard                3  later",
+      "Forge      Mill Yard       18  Mill Yard                4  later",
+      "School     Mill Yard       22  Mill Yard                6  later",
+      "Hill Farm  Mill Yard       23  Mill Yard                7  later",
+      "",
+      "0 lost, 0 moved, 5 later, 0 same",
+    ]
+  })
+}
+
+test "delays go on top of a crawl" with scenarios {
+  terrain = "1 2 1 2 1\n"
+  listed = """
+    depot 1 1 Mill Yard
+    address 2 1 Bakery
+    address 3 1 Chapel
+    address 4 1 Forge
+    address 5 1 School
+    """
+
+  closed = """
+    slow 3 1 5 1 3 Snow
+    crawl 2 1 4 1 5 Road works
+    slow 4 1 4 1 1 Ice
+    """
+
+  with_tool(() => {
+    expect compared(terrain, listed, closed) == [
+      "Address  Depot      Minutes  Usual depot  Usual minutes  Change",
+      "Bakery   Mill Yard        5  Mill Yard                2  later",
+      "Chapel   Mill Yard       13  Mill Yard                3  later",
+      "Forge    Mill Yard       22  Mill Yard                5  later",
+      "School   Mill Yard       26  Mill Yard                6  later",
+      "",
+      "0 lost, 0 moved, 4 later, 0 same",
+    ]
+  })
+}
+
+test "closing beats a crawl, and water and cliffs stay as they are" with scenarios {
+  terrain = """
+    1 1 ~ 1
+    2 ^ ~ ~
+    1 2 1 1
+    """
+
+  listed = """
+    depot 1 1 Mill Yard
+    address 1 1 Gatehouse
+    address 2 1 Bakery
+    address 3 1 Houseboat
+    address 4 1 Heron Island
+    address 2 3 Chapel
+    address 4 3 Hill Farm
+    """
+
+  closed = """
+    close 3 3 3 3 Ford
+    crawl 1 3 4 1 3 Fog
+    """
+
+  with_tool(() => {
+    expect compared(terrain, listed, closed) == [
+      "Address       Depot          Minutes  Usual depot  Usual minutes  Change",
+      "Gatehouse     Mill Yard            0  Mill Yard                0  same",
+      "Bakery        Mill Yard            3  Mill Yard                1  later",
+      "Houseboat     -          unreachable  -              unreachable  same",
+      "Heron Island  -          unreachable  -              unreachable  same",
+      "Chapel        Mill Yard            9  Mill Yard                5  later",
+      "Hill Farm     -          unreachable  Mill Yard                7  lost",
+      "",
+      "1 lost, 0 moved, 2 later, 3 same",
+    ]
+  })
+}
+
+test "a crawl that's quicker than the land makes no address sooner" with scenarios {
+  listed = "depot 1 1 Mill Yard\naddress 2 1 Marsh End\naddress 3 1 Hill Farm\n"
+  with_tool(() => {
+    expect compared("1 9 1\n", listed, "crawl 2 1 3 1 5 Road works\n") == [
+      "Address    Depot      Minutes  Usual depot  Usual minutes  Change",
+      "Marsh End  Mill Yard        9  Mill Yard                9  same",
+      "Hill Farm  Mill Yard       14  Mill Yard               10  later",
+      "",
+      "0 lost, 0 moved, 1 later, 1 same",
+    ]
+  })
+}
+
 test "with every depot shut, everything is unreachable" with scenarios {
   terrain = "1 1 1 ~\n"
   listed = """
@@ -555,6 +720,8 @@ test "an empty closures file changes nothing, and is still compared" with scenar
   })
 }
 
+const expected_closure = "expected close COLUMN ROW COLUMN ROW NAME, slow COLUMN ROW COLUMN ROW MINUTES NAME, crawl COLUMN ROW COLUMN ROW MINUTES NAME or shut NAME"
+
 test "bad closures are refused with their file, and leave the files alone" with scenarios {
   with_tool(() => {
     write_file("grid", "1 1 1\n")
@@ -565,9 +732,15 @@ test "bad closures are refused with their file, and leave the files alone" with 
         "line 3: no depot has this name",
       ),
       ("close 1 1 4 1 Flood", "line 1: the map only has columns 1 to 3 and rows 1 to 1"),
+      ("\r\nopen Mill Yard", "line 2: {expected_closure}"),
+      ("crawl 1 1 2 1 5 Road works\n\ncrawl 2 1 3 1 Market\n", "line 3: {expected_closure}"),
       (
-        "\r\nopen Mill Yard",
-        "line 2: expected close COLUMN ROW COLUMN ROW NAME, slow COLUMN ROW COLUMN ROW MINUTES NAME or shut NAME",
+        "crawl 1 1 2 1 5 Road works\ncrawl 2 1 3 2 5 Market\n",
+        "line 2: the map only has columns 1 to 3 and rows 1 to 1",
+      ),
+      (
+        "crawl 2 1 3 1 4611686018427387904 Road works\n",
+        "with these delays, the costs add up to more than 9223372036854775807 minutes",
       ),
       (
         "slow 2 1 3 1 4611686018427387903 Snow\n",

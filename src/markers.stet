@@ -166,6 +166,7 @@ fn zone_caption(zone: Zone) -> Text {
   match zone.effect {
     :close => "{name}, closed"
     :slow(_, digits) => "{name}, +{digits} min"
+    :crawl(_, digits) => "{name}, {digits} min a cell"
   }
 }
 

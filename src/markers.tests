@@ -52,6 +52,13 @@ test "a rectangle's tooltip has its name and its effect" {
   expect markup.contains("<title>Mill Bridge, closed</title>")
 }
 
+test "a crawl's tooltip has its pace, even where it changes nothing" {
+  closed = "crawl 1 1 2 1 05 Road works\ncrawl 4 1 4 2 099999999999999999999 Regatta"
+  markup = drawn("depot 1 1 Yard", closed: closed)
+  expect markup.contains("<title>Road works, 5 min a cell</title>")
+  expect markup.contains("<title>Regatta, 99999999999999999999 min a cell</title>")
+}
+
 test "a route leads to the depot, or to the route that it joins" {
   markup = drawn("depot 1 1 Yard\naddress 2 2 A\naddress 3 1 B\naddress 1 2 C\naddress 4 1 D")
   expect markup.contains(`d="M15 15L5 15L5 5M25 5L25 15L15 15"`)

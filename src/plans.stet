@@ -8,7 +8,7 @@ import ./travel { Arrival, is_route, route_minutes }
 // An arrival's depot is a position in `open_depots`, which keep the order that they were listed in.
 pub data Plan { terrain: Terrain, open_depots: List<Place>, arrivals: List<Arrival?> }
 
-// Returns none if the delays make the open land cost more than a terrain may.
+// Returns none if the delays and crawls make the open land cost more than a terrain may.
 pub fn plan(usual: Terrain, depots: [Place], closures: Closures) -> Plan? {
   proved require every depot in depots { usual.is_land(depot.cell) }
 
@@ -48,6 +48,7 @@ fn changed_terrain(usual: Terrain, zones: [Zone]) -> Terrain? {
 
   closings = areas.totals(usual, zones.map(closing_layer))
   delays = areas.totals(usual, zones.map(delay_layer))
+  paces = areas.peaks(usual, zones.filter_map(crawl_layer))
   var cells = copy usual.cells
   for cell, ground in usual.cells {
     invariant every done in 0..cell { is_ground_after(zones, usual, done, cells[done]) }
@@ -56,11 +57,17 @@ fn changed_terrain(usual: Terrain, zones: [Zone]) -> Terrain? {
     cells[cell] = if closings[cell] > 0 {
       :closed
     } else {
-      :land(try Minutes.of(cost + delays[cell]))
+      :land(try Minutes.of(minutes_today(cost, paces[cell], delays[cell])))
     }
   }
 
   usual.with_cells(cells)
+}
+
+// A crawl's pace takes the place of the usual minutes, and the delay goes on top. But nothing may
+// be sooner than usual, so a cell that usually takes longer than both keeps its minutes.
+fn minutes_today(usual: Minutes, pace: u64?, delay: i128) -> i128 {
+  if pace is some(minutes) { max(i128(minutes) + delay, i128(usual)) } else { usual + delay }
 }
 
 fn closing_layer(zone: Zone) -> Layer {
@@ -69,6 +76,11 @@ fn closing_layer(zone: Zone) -> Layer {
 
 fn delay_layer(zone: Zone) -> Layer {
   Layer { area: zone.area, amount: if zone.effect is :slow(minutes, _) { minutes } else { 0 } }
+}
+
+fn crawl_layer(zone: Zone) -> Layer? {
+  :crawl(minutes, _) = zone.effect else return none
+  Layer { area: zone.area, amount: minutes }
 }
 
 // Whether the cell is in any rectangle that's closed.

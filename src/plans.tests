@@ -38,6 +38,39 @@ test "only open land counts toward the limit, whatever the order" {
     == [:land(Int.max_value()), :closed, :water]
 }
 
+test "the slowest crawl counts, delays go on top, and closing beats a crawl" {
+  lines: List<Text> = [
+    "crawl 2 1 7 1 5 Works",
+    "crawl 3 1 4 1 7 Convoy",
+    "slow 4 1 8 1 3 Snow",
+    "close 5 1 5 1 Slip",
+  ]
+
+  expect cells_after("1 2 1 2 1 ~ ^ 2", each(lines, lines.reversed()).join("\n"))
+    == [:land(1), :land(5), :land(7), :land(10), :closed, :water, :cliff, :land(5)]
+}
+
+test "a crawl never makes a cell quicker than usual" {
+  expect cells_after("4 5 9", "crawl 1 1 3 1 5 Works") == [:land(5), :land(5), :land(9)]
+  expect cells_after("0 1 9", "crawl 1 1 3 1 0 Works") == [:land(0), :land(1), :land(9)]
+}
+
+test "a crawl and its delay count in full, unless the cell usually takes longer than both" {
+  expect cells_after("1 7 8 9", "crawl 1 1 4 1 5 Works\nslow 1 1 4 1 3 Snow")
+    == [:land(8), :land(8), :land(8), :land(9)]
+  expect cells_after("2 2", "crawl 1 1 1 1 0 Works\nslow 1 1 2 1 3 Snow") == [:land(3), :land(5)]
+}
+
+test "crawls may take the open land's cost up to the limit, and no further" {
+  expect cells_after("1 50", "crawl 2 1 2 1 9223372036854775806 Works\n".repeat(2))
+    == [:land(1), :land(9223372036854775806)]
+  pace = each("9223372036854775807", "9223372036854775808", "99999999999999999999")
+  expect cells_after("1 50", "crawl 2 1 2 1 {pace} Works") is none
+  expect cells_after("1 50", "crawl 2 1 2 1 9223372036854775806 Works\nslow 2 1 2 1 1 Ice") is none
+  expect cells_after("1 50 ~", "crawl 2 1 3 1 {pace} Works\nclose 2 1 2 1 Slip")
+    == [:land(1), :closed, :water]
+}
+
 test "a route may cross a shut depot's cell, even one that costs nothing" {
   today = planned("1 0 1", "depot 2 1 Yard\ndepot 1 1 Dock", "shut Yard") else panic("refused")
   expect today.open_depots.map(depot => depot.name) == ["Dock"]
