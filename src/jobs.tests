@@ -17,11 +17,16 @@ pub type BandCount = Int where 1 <= it <= 20
 
 pub type Delay = Int where 0 <= it <= 4
 
-// A line of a closures file. Each u8 picks a corner cell or a depot, and `block` closes one cell.
-pub type Closure = close(u8, u8) | block(u8) | slow(u8, u8, Delay) | shut(u8)
+// It may be less than a tile's cost, or more than any.
+pub type Pace = Int where 0 <= it <= 10
 
-// Two opposite corners among the sample's cells, and the delay between them or none if it's closed.
-pub data Rectangle { name: Text, corners: (Size, Size), delay: Int? }
+// A line of a closures file. Each u8 picks a corner cell or a depot, and `block` closes one cell.
+pub type Closure = close(u8, u8) | block(u8) | slow(u8, u8, Delay) | crawl(u8, u8, Pace) | shut(u8)
+
+pub type Going = closed | delayed(Int) | paced(Int)
+
+// Two opposite corners among the sample's cells, and the going between them.
+pub data Rectangle { name: Text, corners: (Size, Size), going: Going }
 
 pub data Job {
   sample: Sample,
@@ -91,14 +96,15 @@ fn Job.picked_cell(self, pick: u8) -> Size { Size(Int(pick) % @sample.cell_count
 pub fn Job.rectangles(self) -> List<Rectangle> {
   var rectangles = List<Rectangle>()
   for at, closure in @closures() {
-    (a, b, delay): (u8, u8, Int?) = match closure {
-      :close(first, second) => (first, second, none)
-      :block(only) => (only, only, none)
-      :slow(first, second, minutes) => (first, second, minutes)
+    (a, b, going): (u8, u8, Going) = match closure {
+      :close(first, second) => (first, second, :closed)
+      :block(only) => (only, only, :closed)
+      :slow(first, second, minutes) => (first, second, :delayed(minutes))
+      :crawl(first, second, minutes) => (first, second, :paced(minutes))
       :shut(_) => continue
     }
 
-    rectangles.push(Rectangle { name: "Z{at}", corners: (@picked_cell(a), @picked_cell(b)), delay })
+    rectangles.push(Rectangle { name: "Z{at}", corners: (@picked_cell(a), @picked_cell(b)), going })
   }
 
   rectangles
@@ -116,9 +122,10 @@ pub fn Job.closures_text(self) -> Text {
   for rectangle in @rectangles() {
     (a, b) = (@position(rectangle.corners.0), @position(rectangle.corners.1))
     corners = "{a.0 + 1} {a.1 + 1} {b.0 + 1} {b.1 + 1}"
-    text.add(match rectangle.delay {
-      some(minutes) => "slow {corners} {minutes} {rectangle.name}\n"
-      none => "close {corners} {rectangle.name}\n"
+    text.add(match rectangle.going {
+      :delayed(minutes) => "slow {corners} {minutes} {rectangle.name}\n"
+      :paced(minutes) => "crawl {corners} {minutes} {rectangle.name}\n"
+      :closed => "close {corners} {rectangle.name}\n"
     })
   }
 
@@ -127,16 +134,22 @@ pub fn Job.closures_text(self) -> Text {
 
 fn is_between(value: Int, a: Int, b: Int) -> Bool { a <= value <= b or b <= value <= a }
 
-// What it costs to enter a cell today, or none if nobody can.
+// What it costs to enter a cell today, or none if nobody can. It's never less than usual.
 pub fn Job.cost(self, cell: Size) -> Int? {
-  var cost = try @sample.tile(cell).cost
+  usual = try @sample.tile(cell).cost
+  var delays = List<Int>(), paces = List<Int>()
   (column, row) = @position(cell)
   for rectangle in @rectangles() {
     (a, b) = (@position(rectangle.corners.0), @position(rectangle.corners.1))
-    if is_between(column, a.0, b.0) and is_between(row, a.1, b.1) { cost += try rectangle.delay }
+    if not (is_between(column, a.0, b.0) and is_between(row, a.1, b.1)) { continue }
+    match rectangle.going {
+      :closed => return none
+      :delayed(minutes) => delays.push(minutes)
+      :paced(minutes) => paces.push(minutes)
+    }
   }
 
-  cost
+  max((paces.max() else usual) + delays.sum(), usual)
 }
 
 pub fn Job.is_shut(self, depot: Int) -> Bool {

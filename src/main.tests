@@ -285,7 +285,7 @@ test "the saved picture shows what the model says" (job: Job) with scenarios {
 test "the saved picture shows the example's closures, at each size of cell" with scenarios {
   job = Job {
     ..Job.example(each(Sea.all)),
-    closure_picks: [:slow(0, 8, 2), :close(10, 15), :block(21), :shut(1)],
+    closure_picks: [:slow(0, 8, 2), :crawl(1, 13, 4), :close(10, 15), :block(21), :shut(1)],
   }
 
   expect job.shades().has(:closed) and job.shades()[22] == :cut_off

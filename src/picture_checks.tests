@@ -146,13 +146,18 @@ fn View.check_nothing_hides_depots(self) {
   }
 }
 
-// Each closed or slow rectangle has a dashed line around its cells, with the right tooltip. It's
+// Each closure's rectangle has a dashed line around its cells, with the right tooltip. It's
 // over the shades and any larger one, and under every marker and label.
 fn View.check_outlines(self) {
   outlines = @marks().filter(is_outline)
   expect outlines.size == @job.rectangles().size
   for rectangle in @job.rectangles() {
-    effect = if rectangle.delay is some(minutes) { "+{minutes} min" } else { "closed" }
+    effect = match rectangle.going {
+      :closed => "closed"
+      :delayed(minutes) => "+{minutes} min"
+      :paced(minutes) => "{minutes} min a cell"
+    }
+
     outline = outlines.first_where(shape => shape.words == "{rectangle.name}, {effect}")
       else panic("no outline")
     between = Frame.around([

@@ -1,5 +1,5 @@
 import ./closures as closure_lists
-import ./jobs { Job }
+import ./jobs { Job, Pace }
 import ./places as place_lists
 import ./terrain as terrains
 
@@ -90,5 +90,16 @@ test "today's times and depots match the model" (job: Job) {
         Place { name: job.depot_name(depot), cell: job.sample.depots()[depot] },
       )
     )
+  }
+}
+
+// Random jobs seldom have several crawls on one cell, so this adds two to their other closures.
+test "each cell's cost under crawls matches the model" (job: Job, crawls: [(u8, u8, Pace); 2]) {
+  var plain = Job { ..job, sea: :absent }
+  for (a, b, pace) in crawls { plain.closure_picks.insert(0, :crawl(a, b, pace)) }
+  today =
+    planned(plain.terrain_text(), plain.places_text(), plain.closures_text()) else panic("refused")
+  for cell, ground in today.terrain.cells {
+    expect plain.cost(cell) == if ground is :land(minutes) { some(Int(minutes)) } else { none }
   }
 }
