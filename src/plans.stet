@@ -48,7 +48,11 @@ fn changed_terrain(usual: Terrain, zones: [Zone]) -> Terrain? {
 
   closings = areas.totals(usual, zones.map(closing_layer))
   delays = areas.totals(usual, zones.map(delay_layer))
-  paces = areas.peaks(usual, zones.filter_map(crawl_layer))
+
+  // A day without crawls doesn't pay for another number on every cell.
+  crawls = zones.filter_map(crawl_layer)
+  paces = if crawls.is_empty() { none } else { some(areas.peaks(usual, crawls)) }
+
   var cells = copy usual.cells
   for cell, ground in usual.cells {
     invariant every done in 0..cell { is_ground_after(zones, usual, done, cells[done]) }
@@ -57,7 +61,8 @@ fn changed_terrain(usual: Terrain, zones: [Zone]) -> Terrain? {
     cells[cell] = if closings[cell] > 0 {
       :closed
     } else {
-      :land(try Minutes.of(minutes_today(cost, paces[cell], delays[cell])))
+      pace = if paces is some(found) { found[cell] } else { none }
+      :land(try Minutes.of(minutes_today(cost, pace, delays[cell])))
     }
   }
 
