@@ -38,6 +38,19 @@ expect_row 'Farm - unreachable East 600 lost'
 expect_row '1 lost, 0 moved, 1 later, 0 same'
 expect_shades 4
 
+# 100,000 large crawls. Those that start at column x take x minutes, and some of them span every row.
+# So each later column takes x + 3 with the snow, and the first keeps its usual 2.
+{
+  awk 'BEGIN {
+    for (n = 0; n < 100000; n++) { x = n % 1000 + 1; print "crawl", x, 1, 1000, 1000 - n % 97, x, "Works" }
+  }'
+  printf '%s\n' 'slow 2 1 1000 1000 3 Snow' 'shut East'
+} > closures
+"$PROGRAM" plain places -o map.svg -c closures > table
+expect_row 'Tie West 503496 West 1998 later'
+expect_row 'Farm West 409744 East 600 moved'
+[ "$(grep -c ' min a cell</title>' map.svg)" -eq 100000 ]
+
 # One road that winds between cliffs for half a million cells, with 10,000 addresses along it.
 grid 'y % 2 == 1 || (y % 4 == 2 && x == 1000) || (y % 4 == 0 && x == 1) ? 1 : "^"' > winding
 {
