@@ -16,6 +16,32 @@ pub spec fn total_at(layers: [Layer], column: Int, row: Int) -> Int {
   layers.sum(layer => if layer.area.covers(column, row) { Int(layer.amount) } else { 0 })
 }
 
+// An amount as a number that can be compared, in which none is below 0.
+pub spec fn level(amount: u64?) -> Int {
+  if amount is some(number) { Int(number) } else { -1 }
+}
+
+// Whether `peak` is the largest of `base` and the layers over a cell.
+pub spec fn is_peak(peak: Int, base: Int, layers: [Layer], column: Int, row: Int) -> Bool {
+  base <= peak
+    and (every layer in layers {
+      if layer.area.covers(column, row) { layer.amount <= peak }
+    })
+    and (peak == base
+      or any layer in layers { layer.area.covers(column, row) and layer.amount == peak })
+}
+
+// The same for a column, whichever rows the layers are on.
+spec fn is_column_peak(peak: Int, base: Int, layers: [Layer], column: Int) -> Bool {
+  base <= peak
+    and (every layer in layers {
+      if layer.area.left <= column <= layer.area.right { layer.amount <= peak }
+    })
+    and (peak == base or any layer in layers {
+      layer.area.left <= column <= layer.area.right and layer.amount == peak
+    })
+}
+
 // What has to be marked on a cell, for the marks to add up to the totals.
 spec fn mark_at(layers: [Layer], column: Int, row: Int) -> Int {
   total_at(layers, column, row)
@@ -79,6 +105,11 @@ pub fn totals(terrain: Terrain, layers: [Layer]) -> List<i128> {
 // The largest amount that's laid on each cell, or none where no layer is. The rows are halved until
 // a layer spans a part of them, and then the columns, so a large layer is only met in a few parts.
 pub fn peaks(terrain: Terrain, layers: [Layer]) -> List<u64?> {
+  claim result.size == terrain.cells.size
+  claim every cell in 0..result.size {
+    is_peak(level(result[cell]), -1, layers, cell % terrain.width, cell / terrain.width)
+  }
+
   var found = List<u64?>()
   found.reserve(terrain.cells.size)
   add_rows(edit found, 0, terrain.height - 1, layers, List.filled(terrain.width, none))
@@ -87,13 +118,34 @@ pub fn peaks(terrain: Terrain, layers: [Layer]) -> List<u64?> {
 
 // Adds the peaks of the rows from `top` to `bottom`. `base` has those of the layers that span more.
 fn add_rows(edit found: List<u64?>, top: Size, bottom: Size, layers: [Layer], base: [u64?]) {
+  proved require top <= bottom and base.size >= 1 and found.size == top * base.size
+
+  claim found.size == (bottom + 1) * base.size
+  claim every cell in 0..(old found).size { found[cell] == (old found)[cell] }
+  claim every cell in (old found).size..found.size {
+    is_peak(
+      level(found[cell]),
+      level(base[cell % base.size]),
+      layers,
+      cell % base.size,
+      cell / base.size,
+    )
+  }
+
   var line = copy base
   spanning = layers.filter(layer => layer.area.top <= top and bottom <= layer.area.bottom)
   raise_columns(edit line, 0, base.size - 1, spanning, none)
 
   partial = layers.filter(layer => has_end_within(layer.area.top, layer.area.bottom, top, bottom))
   if partial.is_empty() {
-    for _ in top..=bottom { found.extend(line) }
+    for row in top..bottom + 1 {
+      invariant found.size == row * base.size
+      invariant every cell in 0..(old found).size { found[cell] == (old found)[cell] }
+      invariant every cell in (old found).size..found.size { found[cell] == line[cell % base.size] }
+
+      found.extend(line)
+    }
+
     return
   }
 
@@ -104,8 +156,32 @@ fn add_rows(edit found: List<u64?>, top: Size, bottom: Size, layers: [Layer], ba
 
 // Raises the columns from `left` to `right` to the layers over them, and to at least `base`.
 fn raise_columns(edit line: [u64?], left: Size, right: Size, layers: [Layer], base: u64?) {
+  proved require left <= right < line.size
+
+  claim every column in 0..line.size {
+    if left <= column <= right {
+      is_column_peak(
+        level(line[column]),
+        max(level((old line)[column]), level(base)),
+        layers,
+        column,
+      )
+    } else {
+      line[column] == (old line)[column]
+    }
+  }
+
   var peak = base
-  for layer in layers {
+  for at, layer in layers {
+    invariant level(base) <= level(peak)
+    invariant every done in layers[..at] {
+      if done.area.left <= left and right <= done.area.right { done.amount <= level(peak) }
+    }
+
+    invariant peak == base or any done in layers {
+      done.area.left <= left and right <= done.area.right and done.amount == level(peak)
+    }
+
     if layer.area.left <= left and right <= layer.area.right { peak = raised(peak, layer.amount) }
   }
 

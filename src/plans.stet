@@ -58,10 +58,15 @@ fn changed_terrain(usual: Terrain, zones: [Zone]) -> Terrain? {
     invariant every done in 0..cell { is_ground_after(zones, usual, done, cells[done]) }
 
     :land(cost) = ground else continue
+    proof closing_is_closed(zones, usual, cell)
+    prove (closings[cell] > 0) == is_closed(zones, usual, cell)
     cells[cell] = if closings[cell] > 0 {
       :closed
     } else {
       pace = if paces is some(found) { found[cell] } else { none }
+      proof peak_is_pace(zones, crawls, usual, cell, areas.level(pace))
+      prove areas.level(pace) == pace_at(zones, usual, cell)
+      prove delays[cell] == delay_at(zones, usual, cell)
       :land(try Minutes.of(minutes_today(cost, pace, delays[cell])))
     }
   }
@@ -106,18 +111,44 @@ spec fn delay_at(zones: [Zone], map: Terrain, cell: Int) -> Int {
   )
 }
 
+// The minutes of the slowest crawl over the cell, or -1 if there's none.
+spec fn pace_at(zones: [Zone], map: Terrain, cell: Int) -> Int {
+  claim result >= -1
+  claim every zone in zones { pace_of(zone, map, cell) <= result }
+  claim result == -1 or any zone in zones { pace_of(zone, map, cell) == result }
+
+  last = zones.last() else return -1
+  max(pace_at(zones[..zones.size - 1], map, cell), pace_of(last, map, cell))
+}
+
+spec fn pace_of(zone: Zone, map: Terrain, cell: Int) -> Int {
+  if zone.effect is :crawl(minutes, _) and zone.area.covers(cell % map.width, cell / map.width) {
+    Int(minutes)
+  } else {
+    -1
+  }
+}
+
+// Delays go on top of the slowest crawl or else the usual cost, and the sum is never under that
+// cost.
+spec fn cost_after(zones: [Zone], usual: Terrain, cell: Int) -> Int {
+  pace = pace_at(zones, usual, cell)
+  under_delays = if pace >= 0 { pace } else { usual.cost(cell) }
+  max(under_delays + delay_at(zones, usual, cell), usual.cost(cell))
+}
+
 spec fn is_open(depot: Place, closures: Closures, map: Terrain) -> Bool {
   not closures.shut_names.has(depot.name) and not is_closed(closures.zones, map, depot.cell)
 }
 
-// Land is closed or else slowed by every delay over it, and other ground stays as it is.
+// Land is closed or else slowed by the crawls and delays over it, and other ground stays as it is.
 spec fn is_ground_after(zones: [Zone], usual: Terrain, cell: Int, ground: Ground) -> Bool {
   if not usual.is_land(cell) {
     0 <= cell < usual.cells.size and ground == usual.cells[cell]
   } else if is_closed(zones, usual, cell) {
     ground is :closed
   } else {
-    ground is :land(minutes) and minutes == usual.cost(cell) + delay_at(zones, usual, cell)
+    ground is :land(minutes) and minutes == cost_after(zones, usual, cell)
   }
 }
 
@@ -148,6 +179,37 @@ pub proof fn today_is_never_sooner(
     prove depots.has(today.open_depots[now.depot])
     travel.search_is_unbeaten(usual, starts, now.route)
   }
+}
+
+// Wherever a crawl is put in the file, it changes no cell outside its rectangle.
+pub proof fn crawl_stays_in_its_area(
+  usual: Terrain,
+  zones: [Zone],
+  others: [Zone],
+  at: Size,
+  cell: Size,
+) {
+  require at < zones.size and zones[at].effect is :crawl(_, _)
+  require others == zones[..at] + zones[at + 1..]
+  require cell < usual.cells.size
+  require not zones[at].area.covers(cell % usual.width, cell / usual.width)
+
+  claim if changed_terrain(usual, zones) is some(with_it)
+      and changed_terrain(usual, others) is some(without_it) {
+    with_it.cells[cell] == without_it.cells[cell]
+  }
+}
+
+proof fn closing_is_closed(zones: [Zone], map: Terrain, cell: Size) {
+  claim (areas.total_at(zones.map(closing_layer), cell % map.width, cell / map.width) > 0)
+    == is_closed(zones, map, cell)
+}
+
+proof fn peak_is_pace(zones: [Zone], crawls: [Layer], map: Terrain, cell: Size, peak: Int) {
+  require crawls == zones.filter_map(crawl_layer)
+  require areas.is_peak(peak, -1, crawls, cell % map.width, cell / map.width)
+
+  claim peak == pace_at(zones, map, cell)
 }
 
 // Any route that can be driven today can usually be driven, and usually takes no longer.
