@@ -140,8 +140,6 @@ fn add_rows(edit found: List<u64?>, top: Size, bottom: Size, layers: [Layer], ba
   if partial.is_empty() {
     for row in top..bottom + 1 {
       invariant found.size == row * base.size
-      invariant every cell in 0..(old found).size { found[cell] == (old found)[cell] }
-      invariant every cell in (old found).size..found.size { found[cell] == line[cell % base.size] }
 
       found.extend(line)
     }

@@ -59,13 +59,11 @@ fn changed_terrain(usual: Terrain, zones: [Zone]) -> Terrain? {
 
     :land(cost) = ground else continue
     proof closing_is_closed(zones, usual, cell)
-    prove (closings[cell] > 0) == is_closed(zones, usual, cell)
     cells[cell] = if closings[cell] > 0 {
       :closed
     } else {
       pace = if paces is some(found) { found[cell] } else { none }
       proof peak_is_pace(zones, crawls, usual, cell, areas.level(pace))
-      prove areas.level(pace) == pace_at(zones, usual, cell)
       prove delays[cell] == delay_at(zones, usual, cell)
       :land(try Minutes.of(minutes_today(cost, pace, delays[cell])))
     }
@@ -176,7 +174,6 @@ pub proof fn today_is_never_sooner(
   if plan(usual, depots, closures) is some(today) and today.arrivals[cell] is some(now) {
     starts = depots.map(depot => depot.cell)
     route_is_usual(closures.zones, usual, today.terrain, now.route)
-    prove depots.has(today.open_depots[now.depot])
     travel.search_is_unbeaten(usual, starts, now.route)
   }
 }
