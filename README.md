@@ -68,6 +68,7 @@ When a bridge floods or a depot shuts, list what's changed in a third file, such
 It has comments, spacing and names like the places file. It may be empty, and its order doesn't matter.
 - `close COLUMN ROW COLUMN ROW NAME` closes the land in a rectangle, which includes both corners. Nobody enters a closed cell, so an address on one is unreachable, and a depot on one is shut.
 - `slow COLUMN ROW COLUMN ROW MINUTES NAME` adds whole minutes, 0 or more, to each cell of land in a rectangle. Overlaps add up, and closing beats slowing. Water and cliffs stay as they are.
+- `crawl COLUMN ROW COLUMN ROW MINUTES NAME` makes each cell of land in a rectangle take that many whole minutes, as in `crawl 17 14 30 18 5 Road works`. Where crawls overlap, the one with the most minutes counts. Delays go on top, so a crawl of 5 under a delay of 3 takes 8. But nothing is ever quicker than usual, so a cell that usually takes 9 still takes 9 there. Closing beats a crawl, and water and cliffs stay as they are.
 - `shut NAME` shuts every depot with exactly that name. A shut depot serves nothing, but others may pass through its cell.
 
 Give it with `-c`:
@@ -97,9 +98,9 @@ The first three columns are today's answer, and the usual ones are the answer wi
 | `later` | It takes more minutes. |
 | `same` | Anything else, including an address that's never reached. |
 
-The picture shows today's bands, routes and minutes. Closed land is teal, and a shut depot is a hollow square. Each rectangle has a dashed outline, and pointing inside it shows its name.
+The picture shows today's bands, routes and minutes. Closed land is teal, and a shut depot is a hollow square. Each rectangle has a dashed outline, and pointing inside it shows its name and what it does, such as `Road works, 5 min a cell`.
 
-The file is refused for any other line, a corner off the map, a `shut` name that no depot has, or delays that take the open land's total cost over 2^63 - 1 minutes. If every depot is shut, that's no error, and everything is unreachable.
+The file is refused for any other line, a corner off the map, a `shut` name that no depot has, or delays and crawls that take the open land's total cost over 2^63 - 1 minutes. If every depot is shut, that's no error, and everything is unreachable.
 
 ## What's proved
 
@@ -111,7 +112,8 @@ For every terrain and places file that's accepted, the search ends without a cra
 - A cell has a time exactly if some route from a depot reaches it, so water, cliffs and cut-off land have none.
 
 For every closures file that's accepted:
-- Today's terrain has the land in each `close` rectangle closed, and all other land slowed by the sum of the delays over it. Water and cliffs are unchanged. The open depots are those that are neither named by `shut` nor on a closed cell, in their usual order.
+- Today's terrain has the land in each `close` rectangle closed. All other land takes the minutes of the slowest crawl over it, or its usual minutes if there's none, plus the sum of the delays over it, and never less than usual. Water and cliffs are unchanged. The open depots are those that are neither named by `shut` nor on a closed cell, in their usual order.
+- Taking a crawl out of the file changes no cell outside its rectangle.
 - All that's said of the times above holds for that terrain and those depots.
 - No cell is reached sooner than usual, or reached only today.
 - None of today's routes enters a closed cell or starts at a shut depot.
@@ -126,13 +128,13 @@ The proofs start from the grid, the places and the closures as they were read, a
 ## What's only tested or checked
 
 - Reading the files and options is tested: that good ones are accepted, and that the costs, names and positions are the ones written. Every way to leave cells blank in a spreadsheet of 3 by 4 is tested to keep each cell in its place or be refused. It's only proved that an accepted terrain is a rectangle whose costs can't overflow, and that accepted places are on the map, with at least one depot and every depot on land.
-- It's tested that closures are refused for their delays only when the open land's total is over the limit, and that their order changes neither the table nor the picture.
+- It's tested that closures are refused for their delays and crawls only when the open land's total is over the limit, and that their order changes neither the table nor the picture.
 - The Change column, the count, and lining up and printing the table are tested, by comparing the whole command with a slow model on generated maps.
 - Drawing is tested. The tests read the saved SVG back, work out where each shape lands on the page, and compare that with the model, at four sizes of cell. They check that:
   - nothing is cut off, and the center of each cell has its band's color or an unreachable one;
   - a thin line runs between two cells exactly if their shades differ;
   - each place has its marker on its cell, no address hides a depot, and the dots lead from each address to its depot in the time that's given;
-  - shut depots are hollow and under the open ones, and each closed or slow rectangle has its outline and tooltip, under the markers and labels;
+  - shut depots are hollow and under the open ones, and each `close`, `slow` or `crawl` rectangle has its outline and tooltip, under the markers and labels;
   - the legend has the right words for each color on the map, and no text runs into another or a marker, except that a depot's label may cover addresses.
 - On generated towns, it's tested that a depot is named wherever other depots and the page's edge leave room with a few pixels to spare, that it only covers addresses if there's no free room, and that addresses never cost a map's only depot its name. The same goes for shut depots, whose labels never take room from an open one's.
 - It's also tested that a label leaves room for capitals and wide characters, and that a name that runs from right to left doesn't move or reverse the minutes after it.
