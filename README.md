@@ -113,7 +113,7 @@ For every terrain and places file that's accepted, the search ends without a cra
 
 For every closures file that's accepted:
 - Today's terrain has the land in each `close` rectangle closed. All other land takes the minutes of the slowest crawl over it, or its usual minutes if there's none, plus the sum of the delays over it, and never less than usual. Water and cliffs are unchanged. The open depots are those that are neither named by `shut` nor on a closed cell, in their usual order.
-- Taking a crawl out of the file changes no cell outside its rectangle.
+- A crawl changes the cost of no cell outside its rectangle.
 - All that's said of the times above holds for that terrain and those depots.
 - No cell is reached sooner than usual, or reached only today.
 - None of today's routes enters a closed cell or starts at a shut depot.
