@@ -104,26 +104,31 @@ The file is refused for any other line, a corner off the map, a `shut` name that
 
 ## What's proved
 
-For every terrain and places file that's accepted, the search ends without a crash or an overflow, and of the times that it returns:
+For every terrain and places file that's accepted, the search for travel times ends without a crash or an overflow, and:
 - Depots have time zero.
-- Any other reached cell's time is its predecessor's plus the cost of the step, so times never decrease along the chain. The chain leads over land, one side of a cell at a time, back to the depot that's named, and passes through no other depot's cell.
+- Any other reached cell's time is that of the cell before it on its route, plus the cost of the step. So times never decrease along a route.
+- Each route starts at the depot that's named, goes over land by steps up, down, left or right, and passes through no other depot's cell.
 - No route from any depot is quicker.
-- Of depots that are equally near, the one that's listed first serves the cell. A route doesn't count in a tie if it enters a depot's cell that costs 0, since that depot serves its own cell and what's behind it.
+- Of depots that are equally near, the one that's listed first serves the cell. But a depot can't win a tie by a route that enters another depot's cell, if that cell costs 0.
 - A cell has a time exactly if some route from a depot reaches it, so water, cliffs and cut-off land have none.
 
 For every closures file that's accepted:
-- Today's terrain has the land in each `close` rectangle closed. All other land takes the minutes of the slowest crawl over it, or its usual minutes if there's none, plus the sum of the delays over it, and never less than usual. Water and cliffs are unchanged. The open depots are those that are neither named by `shut` nor on a closed cell, in their usual order.
+- The land in each `close` rectangle is closed. Water and cliffs are unchanged.
+- Open land under no crawl takes its usual minutes plus all the delays over it.
+- Open land under crawls takes the slowest crawl's minutes plus all the delays over it, or its usual minutes if those are more.
 - A crawl changes the cost of no cell outside its rectangle.
-- All that's said of the times above holds for that terrain and those depots.
+- A depot is open unless `shut` names it or its cell is closed. Open depots keep their order for ties.
+- The rules for times above hold for today's terrain and the open depots.
 - No cell is reached sooner than usual, or reached only today.
 - None of today's routes enters a closed cell or starts at a shut depot.
 
-And of what's done with those times:
-- A cell with a time is put in the band that's its time divided by the band width, capped at the last. A cell with none is put in no band, and is classed as water, a cliff, closed land or cut-off land, whichever it is.
-- The code for the table and for the picture is given all the places that were read, and the times from their depots. With closures, the picture's is given today's terrain and times instead, and the table's both today's times and the usual ones. The picture's is also given the band width and count from the options.
-- The table's rows have each address in order, with the name of the depot that serves it and its minutes, or else "unreachable". With closures, that's today's answer, and the usual columns have the same words and numbers as the table without them.
+For the bands and the table:
+- A cell's band is its time divided by the band width, capped at the last band. A cell with no time has no band, and is rightly classed as water, a cliff, closed land or cut-off land.
+- The table's rows have each address in order, with the name of the depot that serves it and its minutes, or else "unreachable".
+- With closures, a row has today's answer, and its usual columns match the table without closures.
+- The code for the table and the picture is given all the places and the right times: today's for a picture with closures, and both today's and the usual ones for the table that compares them. The picture's code is also given the band width and count that were asked for.
 
-The proofs start from the grid, the places and the closures as they were read, and stop at the table's rows and each cell's band.
+The proofs start from the terrain, places and closures as they were read, and don't reach what's printed or saved. It's only tested that the table and the picture are made from those times by these rules, and that `-c` prints the table that compares them.
 
 ## What's only tested or checked
 
