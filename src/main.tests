@@ -812,3 +812,100 @@ test "the usual columns are the plain table's, and today is never sooner" (job: 
     }
   })
 }
+
+const marsh = "1 9 1\n"
+const mill_and_farm = "depot 1 1 Mill\naddress 3 1 Farm\n"
+
+fn write_files(files: [(Str, Str)]) {
+  for (name, text) in files { write_file(name, text) }
+}
+
+test "a second closures file doesn't reopen the first one's bridge" with scenarios {
+  with_tool(() => {
+    write_files([("grid", marsh), ("marks", mill_and_farm)])
+    write_files([("first", "close 2 1 2 1 Bridge\n"), ("second", "slow 2 1 2 1 3 Snow\n")])
+    options = each("-c first -c second", "-c second -c first")
+    expect run_command("grid marks -o map.svg {options}").stdout.lines()[1]
+      == "Farm     -      unreachable  Mill                    10  lost"
+
+    expect run_command("grid marks -o first {options}")
+      == refusal("first: the picture would overwrite an input")
+    expect read_file("first") == "close 2 1 2 1 Bridge\n"
+  })
+}
+
+test "each closures file has its own line endings, and needs none at its end" with scenarios {
+  listed = """
+    depot 1 1 Mill Yard
+    depot 4 1 North Gate
+    address 2 1 Bakery
+    address 3 1 Chapel
+    address 5 1 Forge
+    address 7 1 Hill Farm
+    """
+
+  with_tool(() => {
+    write_files([
+      ("grid", "1 1 1 1 1 1 1\n"),
+      ("marks", listed),
+      ("weather", "crawl 2 1 3 1 4 Fog\nslow 2 1 2 1 3 Snow"),
+      ("roads", "close 6 1 6 1 Bridge\r\ncrawl 3 1 3 1 6 Road works\r\nslow 2 1 2 1 3 Snow\r\n"),
+      ("depots", "\u{feff}shut North Gate\n"),
+    ])
+
+    outcome = run_command("grid marks -o map.svg -c weather --closures roads -c depots")
+    expect outcome.exit_code == 0
+    expect outcome.stdout.lines() == [
+      "Address    Depot          Minutes  Usual depot  Usual minutes  Change",
+      "Bakery     Mill Yard           10  Mill Yard                1  later",
+      "Chapel     Mill Yard           16  North Gate               1  moved",
+      "Forge      Mill Yard           18  North Gate               1  moved",
+      "Hill Farm  -          unreachable  North Gate               3  lost",
+      "",
+      "1 lost, 2 moved, 1 later, 0 same",
+    ]
+  })
+}
+
+test "a bad line is refused with its own file's name and line number" with scenarios {
+  with_tool(() => {
+    write_files([
+      ("grid", marsh),
+      ("marks", mill_and_farm),
+      ("weather", "# Monday\n\nslow 2 1 2 1 3 Snow\n"),
+      ("roads", "close 2 1 2 1 Bridge\nclose 9 1 9 1 Ford\n"),
+      ("depots", ""),
+    ])
+
+    expect run_command("grid marks -o map.svg -c weather -c roads -c depots")
+      == refusal("roads: line 2: the map only has columns 1 to 3 and rows 1 to 1")
+    expect run_command("grid marks -o map.svg -c nothing -c weather")
+      == refusal("nothing: no such file or folder")
+    expect read_file("map.svg") is none
+  })
+}
+
+test "the limit on total cost is for all the closures files together" with scenarios {
+  with_tool(() => {
+    write_files([
+      ("grid", marsh),
+      ("marks", mill_and_farm),
+      ("first", "slow 2 1 2 1 4611686018427387904 Snow\n"),
+      ("second", "slow 3 1 3 1 4611686018427387904 Ice\n"),
+      ("third", "close 3 1 3 1 Slip\n"),
+    ])
+
+    expect run_command("grid marks -o map.svg -c first -c second") == refusal(
+      "first, second: with these delays, the costs add up to more than 9223372036854775807 minutes"
+    )
+    expect run_command("grid marks -o map.svg -c first -c second -c third").exit_code == 0
+  })
+}
+
+test "other repeated options take the last value" with scenarios {
+  with_tool(() => {
+    expect shade_count("-w 1 -n 1 -w 5 -n 4") == 4 + 3
+    expect run_command("grid marks -o early.svg -o late.svg") == CommandResult { stdout: served }
+    expect read_file("early.svg") is none and read_file("late.svg") is not none
+  })
+}
