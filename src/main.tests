@@ -308,6 +308,39 @@ test "the order of the closures changes nothing" (job: Job) with scenarios {
   })
 }
 
+// Each of a job's lines goes to any of the files, so some may be empty, and their order varies.
+type Dealt = first | second | third
+
+test "closures in several files are as good as in one, and none is overwritten" (
+  job: Job,
+  deal: [Dealt; 5],
+  has_last_newline: Bool,
+  out: Dealt,
+) with scenarios {
+  var texts: List<Text> = ["", "", ""]
+  for at, line in job.closures_text().lines() { texts[Int(deal[at])].add("{line}\n") }
+  with_tool(() => {
+    write_file("grid", job.terrain_text())
+    write_file("marks", everywhere(job))
+    write_file("today", job.closures_text())
+    for file in Dealt.all {
+      text = texts[Int(file)]
+      write_file(file.name, if has_last_newline { text[..] } else { text.trim_suffix("\n") })
+    }
+
+    together = run_command("grid marks -o together.svg -c today")
+    expect together.exit_code == 0
+    options = "-c first -c second -c third"
+    expect run_command("grid marks -o apart.svg {options}") == together
+    expect read_file("apart.svg") == read_file("together.svg")
+
+    before = read_file(out.name)
+    expect run_command("grid marks -o {out.name} {options}")
+      == refusal("{out.name}: the picture would overwrite an input")
+    expect read_file(out.name) == before
+  })
+}
+
 test "the saved picture labels each place that has room" with scenarios {
   with_tool(() => {
     page = svg_reader.read(saved_picture(Job.example(:absent)))
