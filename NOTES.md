@@ -24,6 +24,7 @@ With closures, the rules for times, ties and bands are about the changed terrain
 16. None of today's routes enters a closed cell or starts at a shut depot.
 17. The usual columns are exactly what I get without `--closures`.
 18. A crawl changes the cost of no cell outside its rectangle.
+19. Several closures files, in any order, give the same table and picture as one file with all their lines.
 
 ## Other rules
 - Two depots may share a cell, and then the first serves it. Places may share a name.
@@ -32,7 +33,8 @@ With closures, the rules for times, ties and bands are about the changed terrain
 - A terrain is refused if its costs add up to more than 2^63 - 1 minutes, so that no time can overflow. So are delays and crawls that take the open land over that. A delay or a crawl of any size is accepted if it only covers water, cliffs and closed land.
 - A delay or a crawl's minutes are written in digits alone, like a terrain's costs, so `+3` is refused.
 - Land under crawls takes the minutes of the slowest one plus any delays, or its usual minutes if those are more. A crawl's tooltip gives its own minutes either way.
-- The order of a closures file changes neither the table nor the picture. A line may be repeated, and a repeated `slow` counts each time.
+- A closures line may be repeated, and a repeated `slow` counts each time. So does each `slow` in a file that's given twice.
+- When the total cost is over the limit, the message names all the closures files, since no one line is at fault.
 - The legend lists only the bands that are on the map.
 - A cell is drawn from 4 to 64 pixels wide, so a map of more than 250 cells a side makes a picture that scrolls.
 - A label has six spots to choose from: left or right of its marker, and level with it or a line above or below. Its length is a generous guess, since the viewer chooses the font.

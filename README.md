@@ -26,7 +26,9 @@ Open tmp/valley.svg in a browser. Squares are depots, circles are addresses, and
 | `-o`, `--out FILE` | Where to save the picture. It's required, and can't be one of the inputs. |
 | `-w`, `--band-width MINUTES` | The minutes in each band, 20 by default. |
 | `-n`, `--bands COUNT` | How many bands there are, 4 by default. The last holds all later times. |
-| `-c`, `--closures FILE` | Today's closed roads, slow going and shut depots, to compare with the usual. |
+| `-c`, `--closures FILE` | Today's closed roads, slow going and shut depots, to compare with the usual. It may be repeated, and every file counts. |
+
+Any other option that's repeated takes its last value.
 
 With 10 or fewer bands asked for, a band has the same color on every map, so two maps can be compared. With more, the colors spread over just the bands that are on the map: if there are k of those, they take the colors of `-n k`, in order.
 
@@ -100,7 +102,9 @@ The first three columns are today's answer, and the usual ones are the answer wi
 
 The picture shows today's bands, routes and minutes. Closed land is teal, and a shut depot is a hollow square. Each rectangle has a dashed outline, and pointing inside it shows its name and what it does, such as `Road works, 5 min a cell`.
 
-The file is refused for any other line, a corner off the map, a `shut` name that no depot has, or delays and crawls that take the open land's total cost over 2^63 - 1 minutes. If every depot is shut, that's no error, and everything is unreachable.
+Closures may be kept in several files, as in `-c weather -c roads`. They count as if their lines were in one file, in any order, and a file's last line needs no newline.
+
+A file is refused, with its name and the line's number, for any other line, a corner off the map or a `shut` name that no depot has. The files are refused together if their delays and crawls take the open land's total cost over 2^63 - 1 minutes. If every depot is shut, that's no error, and everything is unreachable.
 
 ## What's proved
 
@@ -112,7 +116,8 @@ For every terrain and places file that's accepted, the search for travel times e
 - Of depots that are equally near, the one that's listed first serves the cell. But a depot can't win a tie by a route that enters another depot's cell, if that cell costs 0.
 - A cell has a time exactly if some route from a depot reaches it, so water, cliffs and cut-off land have none.
 
-For every closures file that's accepted:
+For all closures that are accepted:
+- As many closures files are read as were given, and today is planned from all that was read from them.
 - The land in each `close` rectangle is closed. Water and cliffs are unchanged.
 - Open land under no crawl takes its usual minutes plus all the delays over it.
 - Open land under crawls takes the slowest crawl's minutes plus all the delays over it, or its usual minutes if those are more.
@@ -133,7 +138,7 @@ The proofs start from the terrain, places and closures as they were read, and do
 ## What's only tested or checked
 
 - Reading the files and options is tested: that good ones are accepted, and that the costs, names and positions are the ones written. Every way to leave cells blank in a spreadsheet of 3 by 4 is tested to keep each cell in its place or be refused. It's only proved that an accepted terrain is a rectangle whose costs can't overflow, and that accepted places are on the map, with at least one depot and every depot on land.
-- It's tested that closures are refused for their delays and crawls only when the open land's total is over the limit, and that their order changes neither the table nor the picture.
+- It's tested that closures are refused for their delays and crawls only when the open land's total is over the limit, and that neither their order nor how they're split among files changes the table or the picture.
 - The Change column, the count, and lining up and printing the table are tested, by comparing the whole command with a slow model on generated maps.
 - Drawing is tested. The tests read the saved SVG back, work out where each shape lands on the page, and compare that with the model, at four sizes of cell. They check that:
   - nothing is cut off, and the center of each cell has its band's color or an unreachable one;

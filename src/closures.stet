@@ -1,4 +1,4 @@
-// The closed roads, slow going and shut depots of one day, and the file that they're read from.
+// The closed roads, slow going and shut depots of one day, and the files that they're read from.
 import ./areas { Area }
 import ./places { Place }
 import ./terrain { Terrain }
@@ -12,6 +12,22 @@ pub data Closures { zones: List<Zone> = [], shut_names: Set<Text> = Set() }
 // `today` is the terrain with these closures on it.
 pub fn Closures.shuts(self, depot: Place, today: Terrain) -> Bool {
   @shut_names.has(depot.name) or today.cells[depot.cell] is :closed
+}
+
+// The closures of several files, as if their lines were in one.
+pub fn joined(parts: [Closures]) -> Closures {
+  claim result.zones == parts.flat_map(part => part.zones)
+  claim every name: Text {
+    result.shut_names.has(name) == any part in parts { part.shut_names.has(name) }
+  }
+
+  var whole = Closures {}
+  for part in parts {
+    whole.zones.extend(part.zones)
+    whole.shut_names.add_all(part.shut_names)
+  }
+
+  whole
 }
 
 pub type ClosuresError =

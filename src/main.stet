@@ -2,12 +2,12 @@ import cli
 import io
 import system
 import ./bands { Bands, Positive }
-import ./closures as closure_lists
+import ./closures as closure_lists { Closures }
 import ./picture
-import ./places as place_lists
+import ./places as place_lists { Place }
 import ./plans
 import ./report
-import ./terrain as terrains
+import ./terrain as terrains { Terrain }
 import ./travel
 
 // Draws a map of travel times from the nearest depot, and prints which depot serves each address.
@@ -17,7 +17,7 @@ data Options {
   out: cli.File,  // where to save the picture, as SVG
   band_width: Positive = 20,  // the minutes in each band
   bands: Positive = 4,  // how many bands there are. The last holds all later times
-  closures: cli.File?,  // today's closed roads, slow going and shut depots
+  closures: List<cli.File>,  // today's closed roads, slow going and shut depots
 }
 
 Options is cli.Cli {
@@ -39,6 +39,31 @@ fn read_input(path: Path) -> Text {
   text.trim_prefix("\u{feff}").replace("\r\n", "\n").replace("\r", "\n")
 }
 
+fn read_closures(files: [cli.File], terrain: Terrain, depots: [Place]) -> Closures {
+  // The result has all that was read from each file, and nothing else.
+  claim if succeeds {
+    closure_lists.parse.calls.size == files.size
+      and any closure_lists.joined(parts) returned whole {
+        identical(result, whole)
+          and identical(parts, closure_lists.parse.calls.filter_map(call => call.result))
+      }
+  }
+
+  var parts = List<Closures>()
+  for file in files {
+    invariant identical(parts, closure_lists.parse.calls.filter_map(call => call.result))
+
+    text = read_input(file.path())
+    part = closure_lists.parse(text, terrain, depots) catch e {
+      fail Failure.bad_input("{file}: {e.message()}")
+    }
+
+    parts.push(part)
+  }
+
+  closure_lists.joined(parts)
+}
+
 fn would_overwrite(options: Options, input: Path) -> Bool {
   io.is_same_file(options.out.path(), input) catch e { fail Failure.lost_output(e.unquoted()) }
 }
@@ -49,8 +74,10 @@ fn save_picture(options: Options, svg: Str) {
     fail Failure.bad_input("{options.out}: the picture would overwrite an input")
   }
 
-  if options.closures is some(file) and would_overwrite(options, file.path()) {
-    fail Failure.bad_input("{file}: the picture would overwrite an input")
+  for file in options.closures {
+    if would_overwrite(options, file.path()) {
+      fail Failure.bad_input("{file}: the picture would overwrite an input")
+    }
   }
 
   io.save(options.out.path(), svg) catch e { fail Failure.lost_output(e.unquoted()) }
@@ -74,7 +101,7 @@ fn run(options: Options) {
   }
 
   claim before picture.svg(drawn, marked, times, _, _) {
-    if options.closures is none {
+    if options.closures.is_empty() {
       any place_lists.parse(_, ground) returned parsed {
         drawn == ground
           and marked == parsed
@@ -102,13 +129,15 @@ fn run(options: Options) {
             and depots == parsed.depots
             and planned is some(same)
             and identical(same, today)
-            and any closure_lists.parse(_, _, _) returned read { identical(closures, read) }
+            and any read_closures(files, _, _) returned read {
+              identical(files, options.closures) and identical(closures, read)
+            }
         }
     }
   }
 
   claim before picture.svg(drawn, marked, times, _, shown) {
-    if options.closures is not none {
+    if not options.closures.is_empty() {
       any place_lists.parse(_, ground) returned parsed {
         marked == parsed and any plans.plan(changed, depots, closures) returned planned {
           changed == ground
@@ -139,20 +168,19 @@ fn run(options: Options) {
 
   usual = travel.arrivals(terrain, places.depots.map(depot => depot.cell))
   bands = Bands { width: options.band_width, count: options.bands }
-  file = options.closures else {
+  if options.closures.is_empty() {
     save_picture(options, picture.svg(terrain, places, usual, bands))
     print_table(report.address_table(places, usual))
     return
   }
 
-  closures_text = read_input(file.path())
-  closures = closure_lists.parse(closures_text, terrain, places.depots) catch e {
-    fail Failure.bad_input("{file}: {e.message()}")
+  closures = read_closures(options.closures, terrain, places.depots)
+  today = plans.plan(terrain, places.depots, closures) else {
+    names = options.closures.map(file => "{file}").join(", ")
+    fail Failure.bad_input(
+      "{names}: with these delays, the costs add up to more than {Int.max_value()} minutes"
+    )
   }
-
-  today = plans.plan(terrain, places.depots, closures) else fail Failure.bad_input(
-    "{file}: with these delays, the costs add up to more than {Int.max_value()} minutes"
-  )
 
   save_picture(options, picture.svg(today.terrain, places, today.arrivals, bands, closures))
   print_table(report.comparison(places, usual, today))

@@ -24,9 +24,12 @@ done
 
 echo 'shut Yard' > closures
 ln -s closures alias
-expect_exit 2 alias -c closures
-grep -qxF 'isochrone: closures: the picture would overwrite an input' message
-[ "$(cat closures)" = 'shut Yard' ]
+: > empty
+for options in '-c closures' '-c closures -c empty' '-c empty -c closures'; do
+  expect_exit 2 alias $options
+  grep -qxF 'isochrone: closures: the picture would overwrite an input' message
+  [ "$(cat closures)" = 'shut Yard' ]
+done
 
 # A table that's lost is an error.
 expect_exit 3 map.svg > /dev/full
