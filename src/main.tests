@@ -694,6 +694,39 @@ test "a crawl that's quicker than the land makes no address sooner" with scenari
   })
 }
 
+test "road works don't cancel the snow" with scenarios {
+  closed = "slow 2 1 2 1 3 Snow\n" + each("", "crawl 2 1 2 1 5 Works\n")
+  with_tool(() => {
+    expect compared(marsh, mill_and_farm, closed)[1]
+      == "Farm     Mill        13  Mill                    10  later"
+  })
+}
+
+test "delays go on top of the usual minutes or the crawl's, whichever are more" with scenarios {
+  listed = """
+    depot 1 1 Mill
+    address 2 1 Marsh End
+    address 3 1 Chapel
+    address 4 1 Forge
+    address 5 1 School
+    address 6 1 Farm
+    """
+
+  closed = "slow 2 1 5 1 3 Snow\ncrawl 2 1 6 1 5 Works\n"
+  with_tool(() => {
+    expect compared("1 9 7 5 2 9\n", listed, closed) == [
+      "Address    Depot  Minutes  Usual depot  Usual minutes  Change",
+      "Marsh End  Mill        12  Mill                     9  later",
+      "Chapel     Mill        22  Mill                    16  later",
+      "Forge      Mill        30  Mill                    21  later",
+      "School     Mill        38  Mill                    23  later",
+      "Farm       Mill        47  Mill                    32  later",
+      "",
+      "0 lost, 0 moved, 5 later, 0 same",
+    ]
+  })
+}
+
 test "with every depot shut, everything is unreachable" with scenarios {
   terrain = "1 1 1 ~\n"
   listed = """
