@@ -173,8 +173,49 @@ pub proof fn today_is_never_sooner(
 
   if plan(usual, depots, closures) is some(today) and today.arrivals[cell] is some(now) {
     starts = depots.map(depot => depot.cell)
-    route_is_usual(closures.zones, usual, today.terrain, now.route)
+    route_is_no_slower(usual, today.terrain, now.route)
     travel.search_is_unbeaten(usual, starts, now.route)
+  }
+}
+
+// Adding lines anywhere among the closures makes nothing sooner, and reaches nothing new.
+pub proof fn more_closures_are_never_sooner(
+  usual: Terrain,
+  depots: [Place],
+  fewer: Closures,
+  more: Closures,
+  added: [Zone],
+  at: Size,
+  cell: Size,
+) {
+  require every depot in depots { usual.is_land(depot.cell) }
+  require cell < usual.cells.size
+  require at <= fewer.zones.size and more.zones == fewer.zones[..at] + added + fewer.zones[at..]
+  require every name in fewer.shut_names { more.shut_names.has(name) }
+
+  claim if plan(usual, depots, fewer) is some(without)
+      and plan(usual, depots, more) is some(with_them)
+      and with_them.arrivals[cell] is some(now) {
+    without.arrivals[cell] is some(before) and before.minutes <= now.minutes
+  }
+
+  if plan(usual, depots, fewer) is some(without)
+      and plan(usual, depots, more) is some(with_them)
+      and with_them.arrivals[cell] is some(now) {
+    prove every step in now.route {
+      without.terrain.is_land(step) and without.terrain.cost(step) <= with_them.terrain.cost(step)
+    } by {
+      more_zones_ease_no_cell(usual, fewer.zones, more.zones, added, at, step)
+    }
+
+    route_is_no_slower(without.terrain, with_them.terrain, now.route)
+    depot = with_them.open_depots[now.depot]
+    prove without.open_depots.has(depot)
+    travel.search_is_unbeaten(
+      without.terrain,
+      without.open_depots.map(open => open.cell),
+      now.route,
+    )
   }
 }
 
@@ -209,11 +250,35 @@ proof fn peak_is_pace(zones: [Zone], crawls: [Layer], map: Terrain, cell: Size, 
   claim peak == pace_at(zones, map, cell)
 }
 
-// Any route that can be driven today can usually be driven, and usually takes no longer.
-proof fn route_is_usual(zones: [Zone], usual: Terrain, today: Terrain, route: [Size]) {
-  require is_changed_by(zones, usual, today), is_route(today, route)
+proof fn more_zones_ease_no_cell(
+  usual: Terrain,
+  fewer: [Zone],
+  more: [Zone],
+  added: [Zone],
+  at: Size,
+  cell: Size,
+) {
+  require at <= fewer.size and more == fewer[..at] + added + fewer[at..]
 
-  claim is_route(usual, route) and route_minutes(usual, route) <= route_minutes(today, route)
+  claim if is_closed(fewer, usual, cell) { is_closed(more, usual, cell) }
+  claim cost_after(fewer, usual, cell) <= cost_after(more, usual, cell)
 
-  sum_le(route[1..], cell => usual.cost(cell), cell => today.cost(cell))
+  prove every zone in fewer { more.has(zone) }
+  prove pace_at(fewer, usual, cell) <= pace_at(more, usual, cell)
+  prove fewer == fewer[..at] + fewer[at..]
+  prove delay_at(fewer, usual, cell) <= delay_at(more, usual, cell)
+}
+
+// A route can be driven on another terrain where each of its cells is land that costs no more, and
+// it takes no longer there.
+proof fn route_is_no_slower(easier: Terrain, harder: Terrain, route: [Size]) {
+  require is_route(harder, route)
+  require easier.width == harder.width and easier.cells.size == harder.cells.size
+  require every cell in route {
+    easier.is_land(cell) and easier.cost(cell) <= harder.cost(cell)
+  }
+
+  claim is_route(easier, route) and route_minutes(easier, route) <= route_minutes(harder, route)
+
+  sum_le(route[1..], cell => easier.cost(cell), cell => harder.cost(cell))
 }
