@@ -1,7 +1,7 @@
 # Notes
 
 ## Open questions about the spec
-- **Should a crawl ever make a cell quicker than usual?** The ticket for `crawl` says that each cell takes the crawl's minutes. But a crawl of 5 over a marsh of 9 would then make addresses sooner, which rule 15 forbids, and the Change column has no word for that. So a cell keeps its usual minutes wherever the crawl and the delays on top of it come to less. Under a crawl of 5 and a delay of 3, a cell of 7 takes 8, as the ticket says, and a cell of 9 takes 9. That's decided for each cell, even if the route as a whole would be later anyway.
+None.
 
 ## Rules that must always hold
 With closures, the rules for times, ties and bands are about the changed terrain and the open depots.
@@ -25,6 +25,7 @@ With closures, the rules for times, ties and bands are about the changed terrain
 17. The usual columns are exactly what I get without `--closures`.
 18. A crawl changes the cost of no cell outside its rectangle.
 19. Several closures files, in any order, give the same table and picture as one file with all their lines.
+20. Adding a closures line, or a file of them, never makes any address sooner.
 
 ## Other rules
 - Two depots may share a cell, and then the first serves it. Places may share a name.
@@ -32,7 +33,7 @@ With closures, the rules for times, ties and bands are about the changed terrain
 - An address may be on water or a cliff. It's reported as unreachable.
 - A terrain is refused if its costs add up to more than 2^63 - 1 minutes, so that no time can overflow. So are delays and crawls that take the open land over that. A delay or a crawl of any size is accepted if it only covers water, cliffs and closed land.
 - A delay or a crawl's minutes are written in digits alone, like a terrain's costs, so `+3` is refused.
-- Land under crawls takes the minutes of the slowest one plus any delays, or its usual minutes if those are more. A crawl's tooltip gives its own minutes either way.
+- A crawl's tooltip gives its own minutes, even where the land is slower.
 - A closures line may be repeated, and a repeated `slow` counts each time. So does each `slow` in a file that's given twice.
 - When the total cost is over the limit, the message names all the closures files, since no one line is at fault.
 - The legend lists only the bands that are on the map.

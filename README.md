@@ -70,7 +70,7 @@ When a bridge floods or a depot shuts, list what's changed in a third file, such
 It has comments, spacing and names like the places file. It may be empty, and its order doesn't matter.
 - `close COLUMN ROW COLUMN ROW NAME` closes the land in a rectangle, which includes both corners. Nobody enters a closed cell, so an address on one is unreachable, and a depot on one is shut.
 - `slow COLUMN ROW COLUMN ROW MINUTES NAME` adds whole minutes, 0 or more, to each cell of land in a rectangle. Overlaps add up, and closing beats slowing. Water and cliffs stay as they are.
-- `crawl COLUMN ROW COLUMN ROW MINUTES NAME` makes each cell of land in a rectangle take that many whole minutes, as in `crawl 17 14 30 18 5 Road works`. Where crawls overlap, the one with the most minutes counts. Delays go on top, so a crawl of 5 under a delay of 3 takes 8. But nothing is ever quicker than usual, so a cell that usually takes 9 still takes 9 there. Closing beats a crawl, and water and cliffs stay as they are.
+- `crawl COLUMN ROW COLUMN ROW MINUTES NAME` makes each cell of land in a rectangle take at least that many whole minutes, as in `crawl 17 14 30 18 5 Road works`. A cell takes the greater of its usual minutes and its slowest crawl, plus all its delays. So under a crawl of 5 and a delay of 3, a cell of 1 takes 8, and a cell of 9 takes 12. Closing beats a crawl, and water and cliffs stay as they are.
 - `shut NAME` shuts every depot with exactly that name. A shut depot serves nothing, but others may pass through its cell.
 
 Give it with `-c`:
@@ -119,12 +119,12 @@ For every terrain and places file that's accepted, the search for travel times e
 For all closures that are accepted:
 - As many closures files are read as were given, and today is planned from all that was read from them.
 - The land in each `close` rectangle is closed. Water and cliffs are unchanged.
-- Open land under no crawl takes its usual minutes plus all the delays over it.
-- Open land under crawls takes the slowest crawl's minutes plus all the delays over it, or its usual minutes if those are more.
+- Open land takes the greater of its usual minutes and the slowest crawl over it, plus all the delays over it.
 - A crawl changes the cost of no cell outside its rectangle.
 - A depot is open unless `shut` names it or its cell is closed. Open depots keep their order for ties.
 - The rules for times above hold for today's terrain and the open depots.
 - No cell is reached sooner than usual, or reached only today.
+- Adding a line, or a file of them, never makes a cell sooner, or reaches one that wasn't reached.
 - None of today's routes enters a closed cell or starts at a shut depot.
 
 For the bands and the table:

@@ -137,19 +137,19 @@ fn is_between(value: Int, a: Int, b: Int) -> Bool { a <= value <= b or b <= valu
 // What it costs to enter a cell today, or none if nobody can. It's never less than usual.
 pub fn Job.cost(self, cell: Size) -> Int? {
   usual = try @sample.tile(cell).cost
-  var delays = List<Int>(), paces = List<Int>()
+  var delay = 0, slowest = usual
   (column, row) = @position(cell)
   for rectangle in @rectangles() {
     (a, b) = (@position(rectangle.corners.0), @position(rectangle.corners.1))
     if not (is_between(column, a.0, b.0) and is_between(row, a.1, b.1)) { continue }
     match rectangle.going {
       :closed => return none
-      :delayed(minutes) => delays.push(minutes)
-      :paced(minutes) => paces.push(minutes)
+      :delayed(minutes) => delay += minutes
+      :paced(minutes) => slowest = max(slowest, minutes)
     }
   }
 
-  max((paces.max() else usual) + delays.sum(), usual)
+  slowest + delay
 }
 
 pub fn Job.is_shut(self, depot: Int) -> Bool {

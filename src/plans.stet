@@ -72,10 +72,9 @@ fn changed_terrain(usual: Terrain, zones: [Zone]) -> Terrain? {
   usual.with_cells(cells)
 }
 
-// A crawl's pace takes the place of the usual minutes, and the delay goes on top. But nothing may
-// be sooner than usual, so a cell that usually takes longer than both keeps its minutes.
+// A crawl's pace takes the place of the usual minutes if it's slower, and the delay goes on top.
 fn minutes_today(usual: Minutes, pace: u64?, delay: i128) -> i128 {
-  if pace is some(minutes) { max(i128(minutes) + delay, i128(usual)) } else { usual + delay }
+  max(i128(usual), i128(pace else 0)) + delay
 }
 
 fn closing_layer(zone: Zone) -> Layer {
@@ -127,12 +126,9 @@ spec fn pace_of(zone: Zone, map: Terrain, cell: Int) -> Int {
   }
 }
 
-// Delays go on top of the slowest crawl or else the usual cost, and the sum is never under that
-// cost.
+// A cell takes the greater of its usual minutes and its slowest crawl, plus all its delays.
 spec fn cost_after(zones: [Zone], usual: Terrain, cell: Int) -> Int {
-  pace = pace_at(zones, usual, cell)
-  under_delays = if pace >= 0 { pace } else { usual.cost(cell) }
-  max(under_delays + delay_at(zones, usual, cell), usual.cost(cell))
+  max(usual.cost(cell), pace_at(zones, usual, cell)) + delay_at(zones, usual, cell)
 }
 
 spec fn is_open(depot: Place, closures: Closures, map: Terrain) -> Bool {

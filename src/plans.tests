@@ -55,10 +55,10 @@ test "a crawl never makes a cell quicker than usual" {
   expect cells_after("0 1 9", "crawl 1 1 3 1 0 Works") == [:land(0), :land(1), :land(9)]
 }
 
-test "a crawl and its delay count in full, unless the cell usually takes longer than both" {
+test "a delay counts in full under a crawl, even one that's quicker than the land" {
   expect cells_after("1 7 8 9", "crawl 1 1 4 1 5 Works\nslow 1 1 4 1 3 Snow")
-    == [:land(8), :land(8), :land(8), :land(9)]
-  expect cells_after("2 2", "crawl 1 1 1 1 0 Works\nslow 1 1 2 1 3 Snow") == [:land(3), :land(5)]
+    == [:land(8), :land(10), :land(11), :land(12)]
+  expect cells_after("2 2", "crawl 1 1 1 1 0 Works\nslow 1 1 2 1 3 Snow") == [:land(5), :land(5)]
 }
 
 test "crawls may take the open land's cost up to the limit, and no further" {
