@@ -356,19 +356,21 @@ test "a legend of many bands wraps, and the map makes room for it" with scenario
   with_tool(() => check_picture(job, saved_picture(job)))
 }
 
-// The picture of these places, on a plain that's this many cells wide and 8 tall.
-fn picture_of_plain(columns: Int, listed: Str) -> svg_reader.Page {
-  write_file("grid", "{"1 ".repeat(columns)}\n".repeat(8))
-  write_file("marks", listed)
-  expect run_command("grid marks -o map.svg").exit_code == 0
+// The picture of these three files.
+fn picture_of(terrain: Str, listed: Str, closed: Str = "") -> svg_reader.Page {
+  write_files([("grid", terrain), ("marks", listed), ("today", closed)])
+  option = if closed.is_empty() { "" } else { " -c today" }
+  expect run_command("grid marks -o map.svg{option}").exit_code == 0
   svg_reader.read(read_file("map.svg") else panic("no picture was saved"))
 }
+
+fn flat_land(columns: Int, rows: Int) -> Text { "{"1 ".repeat(columns)}\n".repeat(rows) }
 
 test "a depot can be seen among the houses around it" with scenarios {
   houses = ["49 3", "50 3", "51 3", "49 4", "51 4", "49 5", "50 5", "51 5"]
   listed = "depot 50 4 Yard\n" + houses.map(house => "address {house} House\n").join("")
   with_tool(() => {
-    page = picture_of_plain(300, listed)
+    page = picture_of(flat_land(300, 8), listed)
     depot = page.shapes.first_where(shape => shape.words == "Yard") else panic("no marker")
     nearby =
       page.shapes.filter(shape => shape.words != "" and shape.frame().overlaps(depot.frame()))
@@ -378,7 +380,7 @@ test "a depot can be seen among the houses around it" with scenarios {
 
 test "a name in capitals doesn't cover the next marker" with scenarios {
   with_tool(() => {
-    page = picture_of_plain(50, "depot 2 2 WOODHAM COMMON WAREHOUSE\naddress 13 2 Farm")
+    page = picture_of(flat_land(50, 8), "depot 2 2 WOODHAM COMMON WAREHOUSE\naddress 13 2 Farm")
     farm = page.shapes.first_where(shape => shape.kind is :circle) else panic("no marker")
     texts = page.shapes.filter(shape => shape.kind is :text)
     expect texts.any(text => text.words == "WOODHAM COMMON WAREHOUSE")
@@ -391,7 +393,7 @@ test "a depot's name may run into the margin, but not off the page" with scenari
   with_tool(() => {
     for (length, is_shown) in [(49, true), (50, false)] {
       name = "D".repeat(length)
-      page = picture_of_plain(125, "depot 67 4 {name}")
+      page = picture_of(flat_land(125, 8), "depot 67 4 {name}")
       expect page.shapes.any(shape => shape.kind is :text and shape.words == name) == is_shown
     }
   })
@@ -421,6 +423,35 @@ test "a depot in a town has its name on the picture" with scenarios {
 
     page = svg_reader.read(read_file("map.svg") else panic("no picture was saved"))
     expect page.shapes.any(shape => shape.kind is :text and shape.words == "Mill Yard")
+  })
+}
+
+// How far right of its marker's center a label starts, and how far below it.
+fn label_offset(page: svg_reader.Page, words: Str) -> (F64, F64) {
+  [marker, label] = page.shapes.filter(shape => shape.words == words) else panic("no label")
+  (x, y) = marker.frame().center()
+  (label.frame().left - x, (label.frame().center().1 - y).round())
+}
+
+test "a reached address's label isn't level with an unreachable one's circle" with scenarios {
+  terrain = "{"~ ".repeat(60)}\n".repeat(3) + flat_land(60, 5)
+  listed = "depot 20 8 Mill Yard\naddress 3 4 Bakery\naddress 5 4 Forge\naddress 3 3 Houseboat\n"
+  with_tool(() => {
+    expect label_offset(picture_of(terrain, listed), "Bakery, 21 min") == (10, 16)
+    expect run_command("grid marks -o map.svg").stdout.lines() == [
+      "Address    Depot          Minutes",
+      "Bakery     Mill Yard           21",
+      "Forge      Mill Yard           19",
+      "Houseboat  -          unreachable",
+    ]
+  })
+}
+
+test "an open depot's name isn't level with a shut one's square" with scenarios {
+  listed = "depot 3 4 Mill Yard\ndepot 3 3 North Gate\naddress 5 4 Forge\n"
+  with_tool(() => {
+    expect label_offset(picture_of(flat_land(60, 8), listed, "shut North Gate"), "Mill Yard")
+      == (10, 16)
   })
 }
 
