@@ -20,6 +20,7 @@ pub fn check_picture(job: Job, svg: Str) {
   view.check_outlines()
   view.check_routes()
   view.check_labels()
+  check_no_label_strays(page)
   view.check_legend()
   view.check_nothing_hides_text()
 }
@@ -225,6 +226,28 @@ fn View.check_labels(self) {
         and label.outline.any(side => side.distance_to(marker.frame().center()) < 20)
     )
   }
+}
+
+// Each label's near end, at mid-height, points to a marker that has its words.
+pub fn check_no_label_strays(page: Page) {
+  markers = page.shapes.filter(is_marker)
+  for label in page.shapes.filter(shape => shape.kind is :text) {
+    named = markers.filter(marker => marker.words == label.words)
+    expect named.is_empty() or named.any(marker => points_to(label.frame(), marker, markers))
+  }
+}
+
+// Whether a label in this frame has its near end nearer to `own` than to any marker on another
+// cell. For a depot's label, only depots count.
+pub fn points_to(label: Frame, own: Shape, markers: [Shape]) -> Bool {
+  center = own.frame().center()
+  x = if label.left > center.0 { label.left } else { label.right }
+  near_end = (x.round(), label.center().1.round())
+  markers.all(
+    other => other.frame().center() == center
+      or (own.kind is :rect and other.kind is :circle)
+      or distance(near_end, center) < distance(near_end, other.frame().center())
+  )
 }
 
 // The legend has the shades that are on the map, and each one's words are just right of its color.

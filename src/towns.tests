@@ -2,6 +2,7 @@
 import ./bands { Bands }
 import ./closures { Closures }
 import ./picture
+import ./picture_checks { check_no_label_strays }
 import ./places { Place, Places }
 import ./plans
 import ./svg_reader { Frame, Page, Shape }
@@ -99,6 +100,7 @@ fn clear_spots(page: Page, depot: Shape, obstacles: [Shape]) -> List<Frame> {
 }
 
 fn check_labels(page: Page, depot_names: [Text]) {
+  check_no_label_strays(page)
   of_depots = page.shapes.filter(shape => depot_names.has(shape.words))
   circles = page.shapes.filter(shape => shape.kind is :circle)
   for depot in of_depots.filter(shape => shape.kind is :rect) {
@@ -139,6 +141,16 @@ test "only other depots or the page's edge keep a depot from being named" (
 ) {
   names = List.filled_by(count, at => "D{at}")
   check_labels(town.page(names, town.houses()), names)
+}
+
+test "among scattered houses, each label is nearest its own marker" (
+  town: Town,
+  count: DepotCount,
+  house_picks: [u16; 24],
+) {
+  names = List.filled_by(count, at => "D{at}")
+  houses = List.filled_by(24, at => Place { name: "A{at}", cell: town.cell(Int(house_picks[at])) })
+  check_labels(town.page(names, houses), names)
 }
 
 test "addresses never cost the only depot its name, however long it is" (town: Town, length: u8) {
