@@ -26,6 +26,7 @@ With closures, the rules for times, ties and bands are about the changed terrain
 18. A crawl changes the cost of no cell outside its rectangle.
 19. Several closures files, in any order, give the same table and picture as one file with all their lines.
 20. Adding a closures line, or a file of them, never makes any address sooner.
+21. A label's near end, at mid-height, is strictly nearer its own marker's center than that of any marker on another cell. For a depot's label, only other depots count.
 
 ## Other rules
 - Two depots may share a cell, and then the first serves it. Places may share a name.
@@ -38,8 +39,8 @@ With closures, the rules for times, ties and bands are about the changed terrain
 - When the total cost is over the limit, the message names all the closures files, since no one line is at fault.
 - The legend lists only the bands that are on the map.
 - A cell is drawn from 4 to 64 pixels wide, so a map of more than 250 cells a side makes a picture that scrolls.
-- A label has six spots to choose from: left or right of its marker, and level with it or a line above or below. Its length is a generous guess, since the viewer chooses the font.
-- A depot's label takes a free spot if there is one. Otherwise, once the other depots have taken theirs, it takes the spot that covers the least of the addresses' circles, with a solid white halo, and may run into the page's margin. It's left off only if each spot would run off the page, or over another depot's square or label.
+- A label has six spots to choose from: left or right of its marker, and level with it or a line above or below. It only takes one that keeps rule 21. Its length is a generous guess, since the viewer chooses the font.
+- A depot's label takes a free spot if there is one. Otherwise, once the other depots have taken theirs, it takes the spot that covers the least of the addresses' circles, with a solid white halo, and may run into the page's margin. It's left off only if each spot would run off the page, run over another depot's square or label, or break rule 21.
 - An address's label covers nothing, and is left off if there's no free spot. Every marker has a tooltip, even under a label, and an address is always in the table.
 - A shut depot counts as a depot in the rules for markers and labels. But every open depot is labeled first, even one whose label has to cover addresses. Its hollow square is white inside.
 - A rectangle's tooltip shows anywhere inside its outline. Where rectangles overlap, the smallest one's shows.

@@ -19,7 +19,7 @@ Cider Press    Quarry Road           44
 The Hermitage  -            unreachable
 ```
 
-Open tmp/valley.svg in a browser. Squares are depots, circles are addresses, and dotted lines are the quickest routes. In a town, a depot's name is written over the circles around it.
+Open tmp/valley.svg in a browser. Squares are depots, circles are addresses, and dotted lines are the quickest routes. In a town, a depot's name is written over the circles around it. A label's near end is always nearest its own marker, though for a depot's, only depots count. A label with no such room is left off, and pointing at the marker shows it.
 
 | Option | Meaning |
 |-|-|
@@ -145,8 +145,9 @@ The proofs start from the terrain, places and closures as they were read, and do
   - a thin line runs between two cells exactly if their shades differ;
   - each place has its marker on its cell, no address hides a depot, and the dots lead from each address to its depot in the time that's given;
   - shut depots are hollow and under the open ones, and each `close`, `slow` or `crawl` rectangle has its outline and tooltip, under the markers and labels;
+  - each label's near end is nearer its own marker than any other that counts;
   - the legend has the right words for each color on the map, and no text runs into another or a marker, except that a depot's label may cover addresses.
-- On generated towns, it's tested that a depot is named wherever other depots and the page's edge leave room with a few pixels to spare, that it only covers addresses if there's no free room, and that addresses never cost a map's only depot its name. The same goes for shut depots, whose labels never take room from an open one's.
+- On generated towns, it's tested that a depot is named wherever other depots and the page's edge leave room that's nearest to it, with a few pixels to spare, that it only covers addresses if there's no free room, and that addresses never cost a map's only depot its name. The same goes for shut depots, whose labels never take room from an open one's.
 - It's also tested that a label leaves room for capitals and wide characters, and that a name that runs from right to left doesn't move or reverse the minutes after it.
 - That reader is the tests' own and not a browser, and it takes text to be as wide as in bold Arial. In a wider font, labels may touch. Lines are smoothed, so near a band's edge a cell's corners may take its neighbor's color. Up to 100 bands on a map are tested to have a color each, darker than the last, however many were asked for. With more on the map, two may share one.
 - Saving is tested: the picture never overwrites an input, and a crash or a failing disk leaves the old picture or the whole new one.

@@ -1,4 +1,4 @@
-// Finds room for labels, so that those of nearby places don't hide each other.
+// Finds room for labels, so that those of nearby places don't hide or pass for each other.
 import unicode
 
 // Lengths are in pixels.
@@ -8,6 +8,9 @@ const distance = 10
 const line_height = 16
 const block_size = 4
 
+// No spot is this far from its marker, so any marker that's as near is in its tile or the next.
+const tile_size = distance + line_height
+
 // Where a label starts or ends, and the height of its middle.
 pub data Spot { x: Int, y: Int, anchor: Anchor }
 pub type Anchor = start | end
@@ -15,12 +18,16 @@ pub type Anchor = start | end
 // A spot, and how far its label reaches.
 data Room { spot: Spot, left: Int, right: Int }
 
-// Keeps track of which blocks of a page's area are taken, and which of those hold a depot's square
-// or label.
+// A marker's center.
+data Marker { owner: Owner, x: Int, y: Int }
+
+// Keeps track of which blocks of a page's area are taken, which of those hold a depot's square or
+// label, and which markers are in each of its tiles.
 pub type Board {
   width: Int,
   taken: Set<(Int, Int)> = Set(),
   taken_by_depots: Set<(Int, Int)> = Set(),
+  markers: Map<(Int, Int), List<Marker>> = Map(),
 }
 
 pub type Owner = depot | address
@@ -29,26 +36,51 @@ pub fn Board.new(width: Int) -> Board { Board { width } }
 
 pub fn Board.add_marker(edit self, owner: Owner, x: Int, y: Int) {
   @fill(owner, blocks(x - marker_radius, x + marker_radius, y))
+  @markers.get_or_insert(tile_of(x, y), []).push_unique(Marker { owner, x, y })
 }
 
 // Takes a free spot beside the marker at (x, y), or returns none if there isn't one.
 pub fn Board.place(edit self, owner: Owner, words: Str, x: Int, y: Int) -> Spot? {
   rooms = @rooms_beside(words, x, y, margin: 0)
-  room = try rooms.first_where(room => not room.blocks().any(block => @taken.has(block)))
+  room = try rooms.first_where(
+    room => not room.blocks().any(block => @taken.has(block))
+      and @points_to(room.spot, Marker { owner, x, y })
+  )
   @fill(owner, room.blocks())
   room.spot
 }
 
 // For a depot that found no free spot, takes the one that covers the least of the addresses. It may
-// reach into the page's margin. Returns none if every spot is off the page or on another depot's
-// square or label.
+// reach into the page's margin. Returns none if every spot is off the page, on another depot's
+// square or label, or as near to another depot.
 pub fn Board.place_over_addresses(edit self, words: Str, x: Int, y: Int, margin: Int) -> Spot? {
   rooms = @rooms_beside(words, x, y, margin)
     .filter(room => not room.blocks().any(block => @taken_by_depots.has(block)))
+    .filter(room => @points_to(room.spot, Marker { owner: :depot, x, y }))
   room = try rooms.min_by(room => room.blocks().count(block => @taken.has(block)))
   @fill(:depot, room.blocks())
   room.spot
 }
+
+// Whether a spot is nearer to `own` than to any marker elsewhere. A depot's label is in bold, so it
+// can't pass for an address's.
+fn Board.points_to(self, spot: Spot, own: Marker) -> Bool {
+  (column, row) = tile_of(spot.x, spot.y)
+  for down in -1..=1 {
+    for across in -1..=1 {
+      nearby = @markers.get((column + across, row + down)) else continue
+      for other in nearby {
+        if other.x == own.x and other.y == own.y { continue }
+        if own.owner is :depot and other.owner is :address { continue }
+        if other.squared_distance(spot) <= own.squared_distance(spot) { return false }
+      }
+    }
+  }
+
+  true
+}
+
+fn Marker.squared_distance(self, spot: Spot) -> Int { (@x - spot.x).pow(2) + (@y - spot.y).pow(2) }
 
 fn Board.fill(edit self, owner: Owner, touched: [(Int, Int)]) {
   @taken.extend(touched)
@@ -102,3 +134,4 @@ fn blocks(left: Int, right: Int, middle: Int) -> List<(Int, Int)> {
 }
 
 fn block_of(pixel: Int) -> Int { pixel.floor_div(block_size) }
+fn tile_of(x: Int, y: Int) -> (Int, Int) { (x.floor_div(tile_size), y.floor_div(tile_size)) }

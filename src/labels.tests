@@ -17,6 +17,55 @@ test "a label keeps off other markers and stays on the page" {
   expect board.place(:address, "Farm", 395, 50) == Spot { x: 385, y: 50, anchor: :end }
 }
 
+test "a label doesn't take a spot that's as near to another marker, unless it's on the same cell" {
+  // At the page's edge, with its level spot taken, the label tries the line above and then below.
+  for (other_y, middle) in [(17, 34), (18, 66), (50, 34)] {
+    var board = Board.new(400)
+    for (x, y) in [(5, 50), (40, 50), (5, other_y)] { board.add_marker(:address, x, y) }
+    expect board.place(:address, "Farm", 5, 50) == Spot { x: 15, y: middle, anchor: :start }
+  }
+}
+
+test "only other depots keep a depot's label from a spot, even one over addresses" {
+  for (other, middle) in [(Owner.address, 34), (Owner.depot, 66)] {
+    var board = Board.new(400)
+    board.add_marker(:depot, 40, 50)
+    board.add_marker(other, 5, 18)
+    var crowded = copy board
+    expect board.place(:depot, "Yard", 5, 50)?.y == middle
+    expect crowded.place_over_addresses("Yard", 5, 50, 0)?.y == middle
+  }
+}
+
+type Offset = Int where -40 <= it <= 40
+
+test "a label takes the first free spot that's nearest its marker, wherever the tiles' edges are" (
+  owner: Owner,
+  center: (Offset, Offset),
+  others: [(Owner, Offset, Offset); 5],
+) {
+  (x, y) = (200 + center.0, center.1)
+  var board = Board.new(400)
+  board.add_marker(owner, x, y)
+  for (kind, across, down) in others { board.add_marker(kind, x + across, y + down) }
+
+  rivals = others.filter(
+    ((kind, across, down)) => (across, down) != (0, 0) and (owner is :address or kind is :depot)
+  )
+  expected = board.rooms_beside("Farm", x, y, 0)
+    .filter(room => not room.blocks().any(block => board.taken.has(block)))
+    .map(room => room.spot)
+    .filter(spot => {
+      (right, below) = (spot.x - x, spot.y - y)
+      rivals.all(
+        ((_, across, down)) => right.pow(2) + below.pow(2)
+          < (right - across).pow(2) + (below - down).pow(2)
+      )
+    })
+
+  expect board.place(owner, "Farm", x, y) == expected.first()
+}
+
 test "a depot's label covers as little of the addresses as it can, and never a depot's label" {
   var board = Board.new(400)
   for y in [34, 50, 66] {

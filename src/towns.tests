@@ -2,7 +2,7 @@
 import ./bands { Bands }
 import ./closures { Closures }
 import ./picture
-import ./picture_checks { check_no_label_strays }
+import ./picture_checks { check_no_label_strays, points_to }
 import ./places { Place, Places }
 import ./plans
 import ./svg_reader { Frame, Page, Shape }
@@ -73,8 +73,8 @@ fn reserved_frame(shape: Shape) -> Frame {
   }
 }
 
-// The spots on the page beside a depot that are clear of these shapes. Each has a few pixels to
-// spare, for the label's halo and a wider font.
+// The spots on the page that point to a depot, and are clear of these shapes. Each has a few pixels
+// to spare, for the label's halo and a wider font.
 fn clear_spots(page: Page, depot: Shape, obstacles: [Shape]) -> List<Frame> {
   (x, y) = depot.frame().center()
   width = typesetting.width(depot.words, 13) + unused_room(depot.words)
@@ -96,7 +96,7 @@ fn clear_spots(page: Page, depot: Shape, obstacles: [Shape]) -> List<Frame> {
     }
   }
 
-  spots
+  spots.filter(spot => points_to(spot, depot, obstacles.filter(shape => shape.kind is :rect)))
 }
 
 fn check_labels(page: Page, depot_names: [Text]) {
