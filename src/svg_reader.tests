@@ -1,6 +1,6 @@
 // Reads an SVG file back as a viewer would, to tell where each shape lands on the page. It panics
 // at any element or attribute that it doesn't know, since that one might move or hide a shape.
-import ./path_reader { Point, Segment }
+import ./path_reader { Point, Segment, distance }
 import ./typesetting
 
 // Lengths are in pixels, from the page's top left. Later shapes are painted over earlier ones.
@@ -156,6 +156,27 @@ pub fn color_at(shapes: [Shape], point: Point) -> Text? {
   }
 
   none
+}
+
+// Whether a point is in this shape or on its line, whether or not they're painted. A dashed line
+// counts as a solid one.
+pub fn Shape.is_under(self, point: Point) -> Bool {
+  if @kind is :circle {
+    frame = @frame()
+    return distance(frame.center(), point) < (frame.right - frame.left + @line_width) / 2
+  }
+
+  is_hollow = @attributes["fill"] == "none" and @attributes.get("pointer-events") != "all"
+  @outline.any(side => side.distance_to(point) < @line_width / 2)
+    or (not is_hollow and path_reader.covers(@outline, point.0, point.1))
+}
+
+// What pointing here shows. The top shape takes the pointer even if it has no tooltip.
+pub fn tooltip_at(shapes: [Shape], point: Point) -> Text {
+  top = shapes.last_where(
+    shape => shape.attributes.get("pointer-events") != "none" and shape.is_under(point)
+  )
+  if top is some(shape) and shape.kind is not :text { shape.words } else { "" }
 }
 
 // The smallest frame around these segments.
