@@ -1,6 +1,6 @@
 // These tests run the real main on a simulated machine.
 import server/scenarios { CommandResult, check_all_or_nothing, read_file, run_command, write_file }
-import ./jobs { Job, Sea }
+import ./jobs { Closure, Job, Sea }
 import ./picture_checks { check_picture }
 import ./samples { Sample }
 import ./svg_reader
@@ -294,6 +294,19 @@ test "the saved picture shows the example's closures, at each size of cell" with
 
 test "the saved picture shows what the model says of today" (job: Job) with scenarios {
   with_tool(() => check_picture(job, saved_picture(job)))
+}
+
+// Random jobs seldom have several rectangles on the same cells, so this adds three to their others.
+test "the saved picture names each of the rectangles on the same cells" (
+  job: Job,
+  corners: (u8, u8),
+  is_closed_last: Bool,
+) with scenarios {
+  (a, b) = corners
+  twins: List<Closure> = [:close(a, b), :crawl(b, a, 5), :slow(a, b, 3)]
+  picks = (if is_closed_last { twins.reversed() } else { twins }) + job.closure_picks
+  shared = Job { ..job, closure_picks: picks }
+  with_tool(() => check_picture(shared, saved_picture(shared)))
 }
 
 test "the order of the closures changes nothing" (job: Job) with scenarios {

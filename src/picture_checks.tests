@@ -1,9 +1,9 @@
 // What someone who opens a job's picture has to see. These checks know nothing of the picture's
 // layout, and find the map by where its shades land on the page.
 import ./bands { Shade }
-import ./jobs { Job }
+import ./jobs { Job, Rectangle }
 import ./path_reader { Point, Segment, distance }
-import ./svg_reader { Frame, Kind, Page, Shape, color_at }
+import ./svg_reader { Frame, Kind, Page, Shape, color_at, tooltip_at }
 
 // `regions` are the shapes of the shades, and `map` is the frame around them.
 type View { job: Job, page: Page, regions: List<Shape>, map: Frame }
@@ -18,6 +18,7 @@ pub fn check_picture(job: Job, svg: Str) {
   view.check_markers()
   view.check_nothing_hides_depots()
   view.check_outlines()
+  view.check_tooltips()
   view.check_routes()
   view.check_labels()
   check_no_label_strays(page)
@@ -147,39 +148,74 @@ fn View.check_nothing_hides_depots(self) {
   }
 }
 
-// Each closure's rectangle has a dashed line around its cells, with the right tooltip. It's
-// over the shades and any larger one, and under every marker and label.
+fn View.frame_of(self, rectangle: Rectangle) -> Frame {
+  between =
+    Frame.around([Segment { from: @center(rectangle.corners.0), to: @center(rectangle.corners.1) }])
+  half = @cell_size() / 2
+  Frame {
+    left: between.left - half,
+    top: between.top - half,
+    right: between.right + half,
+    bottom: between.bottom + half,
+  }
+}
+
+fn tooltip_line(rectangle: Rectangle) -> Text {
+  match rectangle.going {
+    :closed => "{rectangle.name}, closed"
+    :delayed(minutes) => "{rectangle.name}, +{minutes} min"
+    :paced(minutes) => "{rectangle.name}, {minutes} min a cell"
+  }
+}
+
+// Whether a tooltip has a line for each rectangle with this frame and no other, closed ones first.
+fn View.is_tooltip_for(self, frame: Frame, tooltip: Str) -> Bool {
+  lines = tooltip.lines().map(line => "{line}")
+  expected = @job.rectangles().filter(other => @frame_of(other) == frame).map(tooltip_line)
+  lines.sorted() == expected.sorted()
+    and lines.map(line => not line.ends_with(", closed")).is_sorted()
+}
+
+fn size_of(frame: Frame) -> F64 { (frame.right - frame.left) * (frame.bottom - frame.top) }
+
+// Each closure's rectangle has a dashed line around its cells, which it shares with any on the same
+// cells. It's over the shades and any larger one, and under every marker and label.
 fn View.check_outlines(self) {
   outlines = @marks().filter(is_outline)
-  expect outlines.size == @job.rectangles().size
-  for rectangle in @job.rectangles() {
-    effect = match rectangle.going {
-      :closed => "closed"
-      :delayed(minutes) => "+{minutes} min"
-      :paced(minutes) => "{minutes} min a cell"
-    }
-
-    outline = outlines.first_where(shape => shape.words == "{rectangle.name}, {effect}")
-      else panic("no outline")
-    between = Frame.around([
-      Segment { from: @center(rectangle.corners.0), to: @center(rectangle.corners.1) },
-    ])
-    half = @cell_size() / 2
-    expect outline.frame() == Frame {
-      left: between.left - half,
-      top: between.top - half,
-      right: between.right + half,
-      bottom: between.bottom + half,
-    }
-
+  var expected = List<Frame>()
+  for rectangle in @job.rectangles() { expected.push_unique(@frame_of(rectangle)) }
+  expect outlines.size == expected.size
+  for frame in expected {
+    outline = outlines.first_where(shape => shape.frame() == frame) else panic("no outline")
+    expect @is_tooltip_for(frame, outline.words)
     expect outline.line_width >= 1 and outline.attributes["stroke"] == "black"
     expect outline.attributes.has("stroke-dasharray")
       and outline.attributes["pointer-events"] == "all"
   }
 
-  frames = outlines.map(outline => outline.frame())
-  expect frames.map(frame => (frame.left - frame.right) * (frame.bottom - frame.top)).is_sorted()
+  expect outlines.map(outline => -size_of(outline.frame())).is_sorted()
   expect @marks()[..outlines.size].all(is_outline)
+}
+
+// Pointing at a marker shows its tooltip, and anywhere else that of the smallest rectangle there,
+// whatever else is drawn. This tries the middle of each cell, and halfway to each of its sides.
+fn View.check_tooltips(self) {
+  markers = @marks().filter(is_marker)
+  frames = @job.rectangles().map(rectangle => @frame_of(rectangle))
+  step = @cell_size() / 4
+  for cell in 0..@job.sample.cell_count() {
+    (x, y) = @center(cell)
+    around = frames.filter(frame => frame.contains(Frame { left: x, top: y, right: x, bottom: y }))
+    smallest = around.filter(frame => around.all(other => size_of(frame) <= size_of(other)))
+    for point in [(x, y), (x - step, y), (x + step, y), (x, y - step), (x, y + step)] {
+      shown = tooltip_at(@marks(), point)
+      match markers.last_where(marker => marker.is_under(point)) {
+        some(marker) => expect shown == marker.words
+        none if around.is_empty() => expect shown == ""
+        none => expect smallest.any(frame => @is_tooltip_for(frame, shown))
+      }
+    }
+  }
 }
 
 // The dots lead from each address to the depot that serves it, in the model's time. No step is
