@@ -43,5 +43,5 @@ With closures, the rules for times, ties and bands are about the changed terrain
 - A depot's label takes a free spot if there is one. Otherwise, once the other depots have taken theirs, it takes the spot that covers the least of the addresses' circles, with a solid white halo, and may run into the page's margin. It's left off only if each spot would run off the page, run over another depot's square or label, or break rule 21.
 - An address's label covers nothing, and is left off if there's no free spot. Every marker has a tooltip, even under a label, and an address is always in the table.
 - A shut depot counts as a depot in the rules for markers and labels. But every open depot is labeled first, even one whose label has to cover addresses. Its hollow square is white inside.
-- A rectangle's tooltip shows anywhere inside its outline. Where rectangles overlap, the smallest one's shows.
+- In a tooltip that rectangles share, the closed ones' lines and then the others' are each in the order of their text. A repeated line is shown each time.
 - Where markers overlap, open depots cover shut ones, depots cover addresses, and otherwise later places cover earlier ones, with their tooltips. An address on a depot's own cell shows inside the square.

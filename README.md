@@ -100,7 +100,9 @@ The first three columns are today's answer, and the usual ones are the answer wi
 | `later` | It takes more minutes. |
 | `same` | Anything else, including an address that's never reached. |
 
-The picture shows today's bands, routes and minutes. Closed land is teal, and a shut depot is a hollow square. Each rectangle has a dashed outline, and pointing inside it shows its name and what it does, such as `Road works, 5 min a cell`.
+The picture shows today's bands, routes and minutes. Closed land is teal, and a shut depot is a hollow square. Each rectangle has a dashed outline, and pointing inside it shows its name and what it does, such as `Road works, 5 min a cell`. Rectangles on exactly the same cells share a tooltip, with a line for each, and closed ones first. Labels and routes never block a tooltip, but two things do:
+- A marker keeps its own tooltip over a rectangle, so a rectangle that's wholly under markers shows nothing.
+- Where rectangles on different cells overlap, only the smallest one's tooltip shows.
 
 Closures may be kept in several files, as in `-c weather -c roads`. They count as if their lines were in one file, in any order, and a file's last line needs no newline.
 
@@ -144,7 +146,8 @@ The proofs start from the terrain, places and closures as they were read, and do
   - nothing is cut off, and the center of each cell has its band's color or an unreachable one;
   - a thin line runs between two cells exactly if their shades differ;
   - each place has its marker on its cell, no address hides a depot, and the dots lead from each address to its depot in the time that's given;
-  - shut depots are hollow and under the open ones, and each `close`, `slow` or `crawl` rectangle has its outline and tooltip, under the markers and labels;
+  - shut depots are hollow and under the open ones, and each `close`, `slow` or `crawl` rectangle has its outline and its line in a tooltip, under the markers and labels;
+  - pointing at any of five points in a cell finds the top marker, or else the smallest rectangle, through any label or route;
   - each label's near end is nearer its own marker than any other that counts;
   - the legend has the right words for each color on the map, and no text runs into another or a marker, except that a depot's label may cover addresses.
 - On generated towns, it's tested that a depot is named wherever other depots and the page's edge leave room that's nearest to it, with a few pixels to spare, that it only covers addresses if there's no free room, and that addresses never cost a map's only depot its name. The same goes for shut depots, whose labels never take room from an open one's.

@@ -51,14 +51,12 @@ pub fn draw(
     }
 
     // These wait for the other depots, so that they can't take the only free room of one. They get
-    // a wide, solid halo to be read among circles, whose tooltips still work through it.
+    // a wide, solid halo to be read among circles.
     for depot in crowded {
       (x, y) = layout.center(terrain, depot.cell)
       spot = board.place_over_addresses(depot.name, x, y, layout.margin) else continue
       text = label(depot.name, spot, "bold")
-      texts_over_circles.push(
-        "<g stroke-opacity=\"1\" stroke-width=\"6\" pointer-events=\"none\">\n{text}</g>\n"
-      )
+      texts_over_circles.push("<g stroke-opacity=\"1\" stroke-width=\"6\">\n{text}</g>\n")
     }
   }
 
@@ -77,33 +75,35 @@ pub fn draw(
     if board.place(:address, words, x, y) is some(spot) { texts.push(label(words, spot, "normal")) }
   }
 
+  // The pointer goes through routes and labels, to the tooltips under them.
   """
-    {outlines(closures.zones, layout)}<path d="{routes(terrain, places.addresses, arrivals, layout)}" fill="none" stroke="black" stroke-opacity="0.6" stroke-width="2" stroke-dasharray="0.1 4" stroke-linecap="round"/>
+    {outlines(closures.zones, layout)}<path d="{routes(terrain, places.addresses, arrivals, layout)}" fill="none" stroke="black" stroke-opacity="0.6" stroke-width="2" stroke-dasharray="0.1 4" stroke-linecap="round" pointer-events="none"/>
     <g stroke-width="1.5">
     {circles_below}{squares}{circles_above}</g>
-    <g font-size="13" stroke="white" stroke-opacity="0.85" stroke-width="3" stroke-linejoin="round" paint-order="stroke">
+    <g font-size="13" stroke="white" stroke-opacity="0.85" stroke-width="3" stroke-linejoin="round" paint-order="stroke" pointer-events="none">
     {texts_over_circles}{texts}</g>
 
     """
 }
 
-// A tooltip shows anywhere inside its outline, so small rectangles go over large ones. The rest of
-// the order keeps the picture the same however the file is sorted.
+// A tooltip shows anywhere inside its outline, so small rectangles go over large ones, and those on
+// the same cells share one. The rest of the order keeps the picture the same however the files are
+// sorted.
 fn outlines(zones: [Zone], layout: Layout) -> List<Html> {
-  boxes = zones.map(zone => {
-    Area { left, top, right, bottom } = zone.area
+  boxes = zones.group_by(zone => zone.area).map((area, sharing) => {
+    Area { left, top, right, bottom } = area
     size = layout.cell_size
     Outline {
       x: left * size,
       y: top * size,
       width: (right - left + 1) * size,
       height: (bottom - top + 1) * size,
-      words: zone_caption(zone),
+      words: shared_caption(sharing),
     }
   })
 
   boxes
-    .sorted_by(box => (-box.width * box.height, box.y, box.x, box.width, box.words[..]))
+    .sorted_by(box => (-box.width * box.height, box.y, box.x, box.width))
     .map(box => box.markup())
 }
 
@@ -159,6 +159,12 @@ fn caption(address: Place, arrival: Arrival?) -> Text {
     some(reached) => "{name}, {reached.minutes} min"
     none => "{name}, unreachable"
   }
+}
+
+// A line for each zone. Closed ones come first, since closing beats the others.
+fn shared_caption(zones: [Zone]) -> Text {
+  lines = zones.map(zone => (zone.effect is not :close, zone_caption(zone))).sorted()
+  lines.map(((_, line)) => line).join("\n")
 }
 
 fn zone_caption(zone: Zone) -> Text {

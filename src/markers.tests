@@ -59,6 +59,12 @@ test "a crawl's tooltip has its pace, even where it changes nothing" {
   expect markup.contains("<title>Regatta, 99999999999999999999 min a cell</title>")
 }
 
+test "a shared tooltip has each line, even a repeated one, and closed ones first" {
+  closed = "slow 2 1 3 2 3 Snow\nclose 3 1 2 2 Weir\ncrawl 2 2 3 1 5 Fog\nslow 2 1 3 2 3 Snow"
+  expect drawn("depot 1 1 Yard", closed: closed)
+    .contains("<title>Weir, closed\nFog, 5 min a cell\nSnow, +3 min\nSnow, +3 min</title>")
+}
+
 test "a route leads to the depot, or to the route that it joins" {
   markup = drawn("depot 1 1 Yard\naddress 2 2 A\naddress 3 1 B\naddress 1 2 C\naddress 4 1 D")
   expect markup.contains(`d="M15 15L5 15L5 5M25 5L25 15L15 15"`)

@@ -49,7 +49,10 @@ expect_shades 4
 "$PROGRAM" plain places -o map.svg -c closures > table
 expect_row 'Tie West 503496 West 1998 later'
 expect_row 'Farm West 409744 East 600 moved'
-[ "$(grep -c ' min a cell</title>' map.svg)" -eq 100000 ]
+
+# Each has its line in a tooltip, and 3,000 of them share one with another.
+[ "$(grep -c 'Works, [0-9]* min a cell' map.svg)" -eq 100000 ]
+[ "$(grep -c ' min a cell</title>' map.svg)" -eq 97000 ]
 
 # One road that winds between cliffs for half a million cells, with 10,000 addresses along it.
 grid 'y % 2 == 1 || (y % 4 == 2 && x == 1000) || (y % 4 == 0 && x == 1) ? 1 : "^"' > winding
