@@ -391,6 +391,34 @@ test "a depot can be seen among the houses around it" with scenarios {
   })
 }
 
+test "addresses on the cells of shut depots don't cover the open one between them" with scenarios {
+  listed = """
+    depot 50 5 Mill Yard
+    depot 49 5 West
+    depot 51 5 East
+    address 49 5 Bakery
+    address 51 5 Forge
+    """
+
+  with_tool(() => {
+    page = picture_of(flat_land(250, 10), listed, "shut West\nshut East\n")
+    depot = page.shapes.first_where(shape => shape.words == "Mill Yard") else panic("no marker")
+    (x, y) = depot.frame().center()
+    for across in -5..=5 {
+      expect svg_reader.color_at(page.shapes, (x + F64(across), y)) == "black"
+    }
+
+    expect svg_reader.tooltip_at(page.shapes, (x - 7.5, y)) == "Bakery, 1 min"
+    expect run_command("grid marks -o map.svg -c today").stdout.lines() == [
+      "Address  Depot      Minutes  Usual depot  Usual minutes  Change",
+      "Bakery   Mill Yard        1  West                     0  moved",
+      "Forge    Mill Yard        1  East                     0  moved",
+      "",
+      "0 lost, 2 moved, 0 later, 0 same",
+    ]
+  })
+}
+
 test "a name in capitals doesn't cover the next marker" with scenarios {
   with_tool(() => {
     page = picture_of(flat_land(50, 8), "depot 2 2 WOODHAM COMMON WAREHOUSE\naddress 13 2 Farm")
