@@ -130,16 +130,21 @@ fn View.check_markers(self) {
   }
 }
 
-// Only a place that's on a depot's cell may cover any of a depot's square. An address that's there
-// shows in the middle, and is too small to hide the square.
+// An address hides nothing of a depot on another cell, unless a square on its own cell already did.
+// One that's on a depot's cell is over the squares there, and is too small to hide them.
 fn View.check_nothing_hides_depots(self) {
   markers = @marks().filter(is_marker)
   for at, depot in markers {
     if depot.kind is not :rect { continue }
-    for above in markers[at + 1..] {
-      if not above.frame().overlaps(depot.frame()) { continue }
-      expect @job.sample.depots().has(@cell_at(above.frame().center()))
-      expect above.kind is :rect or not above.frame().contains(depot.frame())
+    for later in at + 1..markers.size {
+      above = markers[later].frame()
+      if markers[later].kind is :rect or not above.overlaps(depot.frame()) { continue }
+      expect not above.contains(depot.frame())
+      expect markers[at..later].any(
+        square => square.kind is :rect
+          and square.frame().center() == above.center()
+          and square.frame().contains(above)
+      )
     }
 
     center = depot.frame().center()
