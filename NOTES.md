@@ -44,4 +44,4 @@ With closures, the rules for times, ties and bands are about the changed terrain
 - An address's label covers nothing, and is left off if there's no free spot. Every marker has a tooltip, even under a label, and an address is always in the table.
 - A shut depot counts as a depot in the rules for markers and labels. But every open depot is labeled first, even one whose label has to cover addresses. Its hollow square is white inside.
 - In a tooltip that rectangles share, the closed ones' lines and then the others' are each in the order of their text. A repeated line is shown each time.
-- Where markers overlap, open depots cover shut ones, depots cover addresses, and otherwise later places cover earlier ones, with their tooltips. An address on a depot's own cell shows inside the square.
+- Where markers overlap, open depots cover shut ones, depots cover addresses, and otherwise later places cover earlier ones, with their tooltips. An address on a depot's own cell shows inside the top square there, and goes under any square on another cell that covers that one.

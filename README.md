@@ -145,7 +145,7 @@ The proofs start from the terrain, places and closures as they were read, and do
 - Drawing is tested. The tests read the saved SVG back, work out where each shape lands on the page, and compare that with the model, at four sizes of cell. They check that:
   - nothing is cut off, and the center of each cell has its band's color or an unreachable one;
   - a thin line runs between two cells exactly if their shades differ;
-  - each place has its marker on its cell, no address hides a depot, and the dots lead from each address to its depot in the time that's given;
+  - each place has its marker on its cell, no address hides any more of a depot on another cell than other depots do, and the dots lead from each address to its depot in the time that's given;
   - shut depots are hollow and under the open ones, and each `close`, `slow` or `crawl` rectangle has its outline and its line in a tooltip, under the markers and labels;
   - pointing at any of five points in a cell finds the top marker, or else the smallest rectangle, through any label or route;
   - each label's near end is nearer its own marker than any other that counts;

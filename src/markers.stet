@@ -34,9 +34,15 @@ pub fn draw(
     .filter(depot => closures.shuts(depot, terrain))
     .map(depot => Place { ..depot, name: "{ending_left_to_right(depot.name)} (shut)" })
 
+  // Markers are painted in layers. The first is for circles, and each square then has its own.
   // Every marker has a tooltip, in case its label finds no room.
-  squares = shut.map(depot => square(depot.name, layout.center(terrain, depot.cell), :hollow))
-    + open.map(depot => square(depot.name, layout.center(terrain, depot.cell), :solid))
+  var layers: List<List<Html>> = [[]], top_layer_at = Map<Size, Size>()
+  for (depots, style) in [(shut, Square.hollow), (open, Square.solid)] {
+    for depot in depots {
+      top_layer_at[depot.cell] = layers.size
+      layers.push([square(depot.name, layout.center(terrain, depot.cell), style)])
+    }
+  }
 
   // Open depots get the first choice of room, and shut ones the next.
   var texts_over_circles = List<Html>()
@@ -61,15 +67,12 @@ pub fn draw(
   }
 
   // Circles go under the squares, so that a town's addresses can't hide its depot. One that's on a
-  // depot's own cell fits inside the square, so it goes on top.
-  depot_cells = Set.of(places.depots.map(depot => depot.cell))
-  var circles_below = List<Html>(), circles_above = List<Html>()
+  // depot's own cell fits inside the square, so it joins that square's layer.
   for address in places.addresses {
     (x, y) = layout.center(terrain, address.cell)
     words = caption(address, arrivals[address.cell])
     tooltip: Html = "<title>{words}</title>"
-    edit circles = if depot_cells.has(address.cell) { circles_above } else { circles_below }
-    circles.push(
+    layers[top_layer_at.get(address.cell) else 0].push(
       "<circle cx=\"{x}\" cy=\"{y}\" r=\"4\" fill=\"white\" stroke=\"black\">{tooltip}</circle>\n"
     )
     if board.place(:address, words, x, y) is some(spot) { texts.push(label(words, spot, "normal")) }
@@ -79,7 +82,7 @@ pub fn draw(
   """
     {outlines(closures.zones, layout)}<path d="{routes(terrain, places.addresses, arrivals, layout)}" fill="none" stroke="black" stroke-opacity="0.6" stroke-width="2" stroke-dasharray="0.1 4" stroke-linecap="round" pointer-events="none"/>
     <g stroke-width="1.5">
-    {circles_below}{squares}{circles_above}</g>
+    {layers.map(layer => Html.join(layer))}</g>
     <g font-size="13" stroke="white" stroke-opacity="0.85" stroke-width="3" stroke-linejoin="round" paint-order="stroke" pointer-events="none">
     {texts_over_circles}{texts}</g>
 
