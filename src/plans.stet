@@ -55,6 +55,7 @@ fn changed_terrain(usual: Terrain, zones: [Zone]) -> Terrain? {
 
   var cells = copy usual.cells
   for cell, ground in usual.cells {
+    // The prover finds this by itself, but it's why the claim holds: each cell is settled in turn.
     invariant every done in 0..cell { is_ground_after(zones, usual, done, cells[done]) }
 
     :land(cost) = ground else continue
@@ -258,11 +259,6 @@ proof fn more_zones_ease_no_cell(
 
   claim if is_closed(fewer, usual, cell) { is_closed(more, usual, cell) }
   claim cost_after(fewer, usual, cell) <= cost_after(more, usual, cell)
-
-  prove every zone in fewer { more.has(zone) }
-  prove pace_at(fewer, usual, cell) <= pace_at(more, usual, cell)
-  prove fewer == fewer[..at] + fewer[at..]
-  prove delay_at(fewer, usual, cell) <= delay_at(more, usual, cell)
 }
 
 // A route can be driven on another terrain where each of its cells is land that costs no more, and
@@ -275,6 +271,4 @@ proof fn route_is_no_slower(easier: Terrain, harder: Terrain, route: [Size]) {
   }
 
   claim is_route(easier, route) and route_minutes(easier, route) <= route_minutes(harder, route)
-
-  sum_le(route[1..], cell => easier.cost(cell), cell => harder.cost(cell))
 }
