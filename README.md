@@ -119,7 +119,7 @@ For every terrain and places file that's accepted, the search for travel times e
 - A cell has a time exactly if some route from a depot reaches it, so water, cliffs and cut-off land have none.
 
 For all closures that are accepted:
-- As many closures files are read as were given, and today is planned from all that was read from them.
+- Every closures file that's given is read, and today is planned from all the closures that were found in them.
 - The land in each `close` rectangle is closed. Water and cliffs are unchanged.
 - Open land takes the greater of its usual minutes and the slowest crawl over it, plus all the delays over it.
 - A crawl changes the cost of no cell outside its rectangle.

@@ -40,6 +40,14 @@ fn read_input(path: Path) -> Text {
 }
 
 fn read_closures(files: [cli.File], terrain: Terrain, depots: [Place]) -> Closures {
+  // Each file's own text is parsed, in turn.
+  claim before closure_lists.parse(text, _, _) {
+    closure_lists.parse.calls.size < files.size
+      and last read_input(path) returned read
+      and read == text
+      and identical(path, files[closure_lists.parse.calls.size].path())
+  }
+
   // The result has all that was read from each file, and nothing else.
   claim if succeeds {
     closure_lists.parse.calls.size == files.size
@@ -114,6 +122,13 @@ fn run(options: Options) {
     }
   }
 
+  // Today is only ever planned from all the closures files that were given.
+  claim before plans.plan(_, _, closures) {
+    any read_closures(files, _, _) returned read {
+      identical(files, options.closures) and identical(closures, read)
+    }
+  }
+
   // With closures, the usual times are the same as without, and today's are planned from the same
   // terrain and depots.
   claim before report.comparison(listed, times, today) {
@@ -124,14 +139,11 @@ fn run(options: Options) {
             and starts == listed.depots.map(depot => depot.cell)
             and identical(times, found)
         })
-        and any plans.plan(changed, depots, closures) returned planned {
+        and any plans.plan(changed, depots, _) returned planned {
           changed == ground
             and depots == parsed.depots
             and planned is some(same)
             and identical(same, today)
-            and any read_closures(files, _, _) returned read {
-              identical(files, options.closures) and identical(closures, read)
-            }
         }
     }
   }
