@@ -1,7 +1,7 @@
 # Notes
 
 ## Open questions about the spec
-None.
+- **Should an open depot go unnamed between two shut ones?** On a large map, with shut depots in the cells to its left and right, each of its six spots is nearer to one of them. So rule 21 leaves its label off, while theirs are shown. It keeps its solid square and its tooltip. A spot straight above or below the marker would name it.
 
 ## Rules that must always hold
 With closures, the rules for times, ties and bands are about the changed terrain and the open depots.
