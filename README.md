@@ -32,7 +32,7 @@ Any other option that's repeated takes its last value.
 
 With 10 or fewer bands asked for, a band has the same color on every map, so two maps can be compared. With more, the colors spread over just the bands that are on the map: if there are k of those, they take the colors of `-n k`, in order.
 
-It exits with 2 for bad options or input, and with 3 if output couldn't be written. A map of 3,000 by 3,000 cells takes about 3 seconds and 450 MB, and nearly twice that with closures. If it's speckled with water or has hundreds of bands, it can take 1 GB, and make a picture of 300 MB that a browser needs minutes to open.
+It exits with 2 for bad options or input, and with 3 if output couldn't be written.
 
 ## The terrain and the places
 
@@ -107,6 +107,14 @@ The picture shows today's bands, routes and minutes. Closed land is teal, and a 
 Closures may be kept in several files, as in `-c weather -c roads`. They count as if their lines were in one file, in any order, and a file's last line needs no newline.
 
 A file is refused, with its name and the line's number, for any other line, a corner off the map or a `shut` name that no depot has. The files are refused together if their delays and crawls take the open land's total cost over 2^63 - 1 minutes. If every depot is shut, that's no error, and everything is unreachable.
+
+## Limits
+
+- A name runs to the end of its line. So if you join two files, and the first doesn't end with a newline, the second's first line becomes part of a name and is lost. Repeating `-c` avoids that.
+- If a number is left out, and the name begins with one, that's taken for it. So `crawl 2 1 2 1 12 High Street` is a crawl of 12 minutes called High Street.
+- A depot that's hemmed in by others, open or shut, may go unlabeled. It keeps its square and its tooltip.
+- Chromium draws the routes as solid lines once they cover about a million cells.
+- A map of 3,000 by 3,000 cells takes about 3 seconds and 450 MB, and nearly twice that with closures. If it's speckled with water or has hundreds of bands, it can take 1 GB, and make a picture of 300 MB that a browser needs minutes to open. With thousands of bands, it took 12 seconds and 2.3 GB.
 
 ## What's proved
 
