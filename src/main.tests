@@ -1096,3 +1096,94 @@ test "other repeated options take the last value" with scenarios {
     expect read_file("early.svg") is none and read_file("late.svg") is not none
   })
 }
+
+test "a tie goes to the first depot, but never by way of another's cell" with scenarios {
+  listed = """
+    depot 3 1 Mill Yard
+    depot 1 1 West
+    depot 1 1 Annex
+    depot 5 1 Quay
+    address 1 1 Office
+    address 2 1 Bakery
+    address 4 1 Chapel
+    address 5 1 Forge
+    address 6 1 Hill Farm
+    """
+
+  with_tool(() => {
+    write_files([("grid", "1 1 1 0 0 2\n"), ("marks", listed)])
+    expect run_command("grid marks -o map.svg").stdout.lines() == [
+      "Address    Depot      Minutes",
+      "Office     West             0",
+      "Bakery     Mill Yard        1",
+      "Chapel     Mill Yard        0",
+      "Forge      Quay             0",
+      "Hill Farm  Quay             2",
+    ]
+  })
+}
+
+test "a comment may follow a byte-order mark, and a name may have a #" with scenarios {
+  lines = [
+    "\u{feff}# round",
+    "depot 1 1 Mill Yard",
+    "address 2 1 Lot #4",
+    "address 1 2 Bakery",
+    "address 2 2 Eyrie",
+    "address 3 1 Houseboat",
+    "address 3 2 Heron Island",
+  ]
+
+  with_tool(() => {
+    write_files([("grid", "\u{feff}7 2 ~ 1\r3 ^ 1 ~\r"), ("marks", lines.join("\r"))])
+    expect run_command("grid marks -o map.svg").stdout.lines() == [
+      "Address       Depot          Minutes",
+      "Lot #4        Mill Yard            2",
+      "Bakery        Mill Yard            3",
+      "Eyrie         -          unreachable",
+      "Houseboat     -          unreachable",
+      "Heron Island  -          unreachable",
+    ]
+  })
+}
+
+test "a file that's given twice counts twice, and huge minutes off open land are fine"
+    with scenarios {
+  listed = "depot 1 1 Mill Yard\naddress 2 1 Bakery\naddress 3 1 Chapel\naddress 4 1 Forge\n"
+  today = """
+    slow 2 1 2 1 3 Snow
+    crawl 1 1 4 1 0 Survey
+    slow 5 1 5 1 99999999999999999999 Ice
+    crawl 4 1 5 1 99999999999999999999 Regatta
+    close 4 1 4 1 Slip
+    """
+
+  with_tool(() => {
+    write_files([("grid", "1 2 0 1 ~\n"), ("marks", listed), ("today", today)])
+    expect run_command("grid marks -o map.svg -c today -c today").stdout.lines() == [
+      "Address  Depot          Minutes  Usual depot  Usual minutes  Change",
+      "Bakery   Mill Yard            8  Mill Yard                2  later",
+      "Chapel   Mill Yard            8  Mill Yard                2  later",
+      "Forge    -          unreachable  Mill Yard                3  lost",
+      "",
+      "1 lost, 0 moved, 2 later, 0 same",
+    ]
+  })
+}
+
+test "if a crawl's minutes are left out, a number that begins its name is taken for them"
+    with scenarios {
+  with_tool(() => {
+    expect compared(marsh, mill_and_farm, "crawl 2 1 2 1 12 High Street\n")[1]
+      == "Farm     Mill        13  Mill                    10  later"
+  })
+}
+
+test "comments and blank lines count toward a mistake's line number" with scenarios {
+  with_tool(() => {
+    write_files([("grid", marsh), ("marks", "# round\n\ndepot 1 1 Mill\naddress 3 2 Farm\n")])
+    expect run_command("grid marks -o map.svg")
+      == refusal("marks: line 4: the map only has columns 1 to 3 and rows 1 to 1")
+    expect read_file("map.svg") is none
+  })
+}
