@@ -4,6 +4,7 @@ import shading { Rgb }
 import ./bands { Bands, Shade }
 import ./closures { Closures }
 import ./contour
+import ./layout { Layout }
 import ./legend
 import ./markers
 import ./outline
@@ -37,7 +38,7 @@ pub fn svg(
   content_width = max(terrain.width * cell_size, min_content_width)
   key = legend.draw(shades, bands, content_width)
   map_top = margin + title_height + key.height + margin / 2
-  layout = markers.Layout { cell_size, width: content_width, margin }
+  layout = Layout { cell_size, width: content_width, margin }
   marks = markers.draw(terrain, places, arrivals, layout, closures)
 
   width = content_width + 2 * margin
