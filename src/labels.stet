@@ -1,137 +1,68 @@
-// Finds room for labels, so that those of nearby places don't hide or pass for each other.
-import unicode
+// The labels beside the markers: the order that they choose room in, and how they're painted.
+import markup
+import ./board { Board, Owner, Spot }
+import ./layout { Layout }
+import ./markers { Marker, Markers }
 
-// Lengths are in pixels.
-const half_height = 6
-const marker_radius = 6
-const distance = 10
-const line_height = 16
-const block_size = 4
+// A crowded label is a depot's that found no free spot, so it may cover addresses.
+data Label { owner: Owner, words: Str, spot: Spot, is_crowded: Bool = false }
 
-// No spot is this far from its marker, so any marker that's as near is in its tile or the next.
-const tile_size = distance + line_height
-
-// Where a label starts or ends, and the height of its middle.
-pub data Spot { x: Int, y: Int, anchor: Anchor }
-pub type Anchor = start | end
-
-// A spot, and how far its label reaches.
-data Room { spot: Spot, left: Int, right: Int }
-
-// A marker's center.
-data Marker { owner: Owner, x: Int, y: Int }
-
-// Keeps track of which blocks of a page's area are taken, which of those hold a depot's square or
-// label, and which markers are in each of its tiles.
-pub type Board {
-  width: Int,
-  taken: Set<(Int, Int)> = Set(),
-  taken_by_depots: Set<(Int, Int)> = Set(),
-  markers: Map<(Int, Int), List<Marker>> = Map(),
-}
-
-pub type Owner = depot | address
-
-pub fn Board.new(width: Int) -> Board { Board { width } }
-
-pub fn Board.add_marker(edit self, owner: Owner, x: Int, y: Int) {
-  @fill(owner, blocks(x - marker_radius, x + marker_radius, y))
-  @markers.get_or_insert(tile_of(x, y), []).push_unique(Marker { owner, x, y })
-}
-
-// Takes a free spot beside the marker at (x, y), or returns none if there isn't one.
-pub fn Board.place(edit self, owner: Owner, words: Str, x: Int, y: Int) -> Spot? {
-  rooms = @rooms_beside(words, x, y, margin: 0)
-  room = try rooms.first_where(
-    room => not room.blocks().any(block => @taken.has(block))
-      and @points_to(room.spot, Marker { owner, x, y })
-  )
-  @fill(owner, room.blocks())
-  room.spot
-}
-
-// For a depot that found no free spot, takes the one that covers the least of the addresses. It may
-// reach into the page's margin. Returns none if every spot is off the page, on another depot's
-// square or label, or as near to another depot.
-pub fn Board.place_over_addresses(edit self, words: Str, x: Int, y: Int, margin: Int) -> Spot? {
-  rooms = @rooms_beside(words, x, y, margin)
-    .filter(room => not room.blocks().any(block => @taken_by_depots.has(block)))
-    .filter(room => @points_to(room.spot, Marker { owner: :depot, x, y }))
-  room = try rooms.min_by(room => room.blocks().count(block => @taken.has(block)))
-  @fill(:depot, room.blocks())
-  room.spot
-}
-
-// Whether a spot is nearer to `own` than to any marker elsewhere. A depot's label is in bold, so it
-// can't pass for an address's.
-fn Board.points_to(self, spot: Spot, own: Marker) -> Bool {
-  (column, row) = tile_of(spot.x, spot.y)
-  for down in -1..=1 {
-    for across in -1..=1 {
-      nearby = @markers.get((column + across, row + down)) else continue
-      for other in nearby {
-        if other.x == own.x and other.y == own.y { continue }
-        if own.owner is :depot and other.owner is :address { continue }
-        if other.squared_distance(spot) <= own.squared_distance(spot) { return false }
-      }
+// Crowded labels are painted first, with a wide, solid halo to be read among circles. The pointer
+// goes through every label, to the tooltips under it.
+pub fn draw(markers: Markers, layout: Layout) -> Html {
+  var crowded = List<Html>(), others = List<Html>()
+  for label in find_room(markers, layout) {
+    if label.is_crowded {
+      crowded.push("<g stroke-opacity=\"1\" stroke-width=\"6\">\n{label.markup()}</g>\n")
+    } else {
+      others.push(label.markup())
     }
   }
 
-  true
+  """
+    <g font-size="13" stroke="white" stroke-opacity="0.85" stroke-width="3" stroke-linejoin="round" paint-order="stroke" pointer-events="none">
+    {crowded}{others}</g>
+
+    """
 }
 
-fn Marker.squared_distance(self, spot: Spot) -> Int { (@x - spot.x).pow(2) + (@y - spot.y).pow(2) }
-
-fn Board.fill(edit self, owner: Owner, touched: [(Int, Int)]) {
-  @taken.extend(touched)
-  if owner is :depot { @taken_by_depots.extend(touched) }
+fn Label.markup(self) -> Html {
+  weight = if @owner is :depot { "bold" } else { "normal" }
+  "<text x=\"{@spot.x}\" y=\"{@spot.y + 4}\" text-anchor=\"{@spot.anchor.name}\" font-weight=\"{weight}\">{@words}</text>\n"
 }
 
-// Where a label fits within `margin` of the board's sides. The side with more room comes first.
-fn Board.rooms_beside(self, words: Str, x: Int, y: Int, margin: Int) -> List<Room> {
-  length = words.char_list().sum(character_width)
-  anchors: [Anchor; 2] = if x < @width / 2 { [:start, :end] } else { [:end, :start] }
-  var rooms = List<Room>()
-  for middle in [y, y - line_height, y + line_height] {
-    for anchor in anchors {
-      left = if anchor is :start { x + distance } else { x - distance - length }
-      right = left + length
-      if left < -margin or right > @width + margin { continue }
-      spot = Spot { x: if anchor is :start { left } else { right }, y: middle, anchor }
-      rooms.push(Room { spot, left, right })
+// Open depots get the first choice of room, then shut ones, and then addresses. A marker that finds
+// none has no label.
+fn find_room(markers: Markers, layout: Layout) -> List<Label> {
+  var board = Board.new(layout.width)
+  for depot in markers.open_depots { board.add_marker(:depot, depot.x, depot.y) }
+  for depot in markers.shut_depots { board.add_marker(:depot, depot.x, depot.y) }
+  for address in markers.addresses { board.add_marker(:address, address.x, address.y) }
+
+  var labels = label_depots(edit board, markers.open_depots, layout.margin)
+  labels.append(label_depots(edit board, markers.shut_depots, layout.margin))
+  for address in markers.addresses {
+    spot = board.place(:address, address.caption, address.x, address.y) else continue
+    labels.push(Label { owner: :address, words: address.caption, spot })
+  }
+
+  labels
+}
+
+// Depots with no free spot wait for the others, so that they can't take the only free room of one.
+fn label_depots(edit board: Board, depots: [Marker], margin: Int) -> List<Label> {
+  var labels = List<Label>(), crowded = List<read Marker>()
+  for depot in depots {
+    match board.place(:depot, depot.caption, depot.x, depot.y) {
+      some(spot) => labels.push(Label { owner: :depot, words: depot.caption, spot })
+      none => crowded.push(depot)
     }
   }
 
-  rooms
-}
-
-fn Room.blocks(self) -> List<(Int, Int)> { blocks(@left, @right, @spot.y) }
-
-// The viewer chooses the font, so this is a generous guess. It's enough for bold Arial at 13
-// pixels.
-fn character_width(character: Char) -> Int {
-  match character {
-    'M' | 'W' | 'm' | '%' | '@' => 13
-    'A'..='H' | 'J'..='Z' | 'w' | '&' => 11
-    ' '..='~' => 8
-    else => match unicode.char_width(character) {
-      0 => 0
-      1 if unicode.is_letter(character) and not unicode.is_upper(character) => 12
-      1 => 15
-      else => 17
-    }
-  }
-}
-
-// The blocks that one line of text touches.
-fn blocks(left: Int, right: Int, middle: Int) -> List<(Int, Int)> {
-  var touched = List<(Int, Int)>()
-  for row in block_of(middle - half_height)..=block_of(middle + half_height) {
-    for column in block_of(left)..=block_of(right) { touched.push((column, row)) }
+  for depot in crowded {
+    spot = board.place_over_addresses(depot.caption, depot.x, depot.y, margin) else continue
+    labels.push(Label { owner: :depot, words: depot.caption, spot, is_crowded: true })
   }
 
-  touched
+  labels
 }
-
-fn block_of(pixel: Int) -> Int { pixel.floor_div(block_size) }
-fn tile_of(x: Int, y: Int) -> (Int, Int) { (x.floor_div(tile_size), y.floor_div(tile_size)) }

@@ -1,104 +1,88 @@
-// Draws the closures' outlines, the depots, the addresses and the routes, on top of the map.
+// The squares and circles that mark depots and addresses, and the order that they're painted in.
 import markup
 import ./captions
 import ./closures { Closures }
-import ./labels { Board, Spot }
 import ./layout { Layout }
-import ./places { Place, Places }
-import ./rectangles
-import ./routes
+import ./places { Places }
 import ./terrain { Terrain }
 import ./travel { Arrival }
 
-pub fn draw(
+// Lengths are in pixels. A circle fits inside a square.
+pub const square_size = 12
+const circle_radius = 4
+
+// `x` and `y` are its center. The caption is its tooltip, and also its label if that finds room.
+pub data Marker { cell: Size, x: Int, y: Int, caption: Text }
+
+// Each list is in the order of the places file.
+pub data Markers { open_depots: List<Marker>, shut_depots: List<Marker>, addresses: List<Marker> }
+
+pub fn of_places(
   terrain: Terrain,
   places: Places,
   arrivals: [Arrival?],
   layout: Layout,
-  closures: Closures = Closures {},
-) -> Html {
-  var board = Board.new(layout.width), texts = List<Html>()
+  closures: Closures,
+) -> Markers {
+  var open_depots = List<Marker>(), shut_depots = List<Marker>()
   for depot in places.depots {
-    (x, y) = layout.center(terrain, depot.cell)
-    board.add_marker(:depot, x, y)
-  }
-
-  for address in places.addresses {
-    (x, y) = layout.center(terrain, address.cell)
-    board.add_marker(:address, x, y)
-  }
-
-  open = places.depots.filter(depot => not closures.shuts(depot, terrain))
-  shut = places.depots
-    .filter(depot => closures.shuts(depot, terrain))
-    .map(depot => Place { ..depot, name: captions.of_shut_depot(depot) })
-
-  // Markers are painted in layers. The first is for circles, and each square then has its own.
-  // Every marker has a tooltip, in case its label finds no room.
-  var layers: List<List<Html>> = [[]], top_layer_at = Map<Size, Size>()
-  for (depots, style) in [(shut, Square.hollow), (open, Square.solid)] {
-    for depot in depots {
-      top_layer_at[depot.cell] = layers.size
-      layers.push([square(depot.name, layout.center(terrain, depot.cell), style)])
+    if closures.shuts(depot, terrain) {
+      shut_depots.push(marker_on(depot.cell, captions.of_shut_depot(depot), terrain, layout))
+    } else {
+      open_depots.push(marker_on(depot.cell, depot.name, terrain, layout))
     }
   }
 
-  // Open depots get the first choice of room, and shut ones the next.
-  var texts_over_circles = List<Html>()
-  for depots in [open, shut] {
-    var crowded = List<Place>()
-    for depot in depots {
-      (x, y) = layout.center(terrain, depot.cell)
-      match board.place(:depot, depot.name, x, y) {
-        some(spot) => texts.push(label(depot.name, spot, "bold"))
-        none => crowded.push(depot)
-      }
-    }
+  addresses = places.addresses.map(address => {
+    marker_on(address.cell, captions.of_address(address, arrivals[address.cell]), terrain, layout)
+  })
 
-    // These wait for the other depots, so that they can't take the only free room of one. They get
-    // a wide, solid halo to be read among circles.
-    for depot in crowded {
-      (x, y) = layout.center(terrain, depot.cell)
-      spot = board.place_over_addresses(depot.name, x, y, layout.margin) else continue
-      text = label(depot.name, spot, "bold")
-      texts_over_circles.push("<g stroke-opacity=\"1\" stroke-width=\"6\">\n{text}</g>\n")
+  Markers { open_depots, shut_depots, addresses }
+}
+
+fn marker_on(cell: Size, take caption: Text, terrain: Terrain, layout: Layout) -> Marker {
+  (x, y) = layout.center(terrain, cell)
+  Marker { cell, x, y, caption }
+}
+
+// Paints the addresses, then the shut depots and then the open ones, so that a town can't hide its
+// depot. But an address on a depot's own cell comes just after the top square there, to show inside
+// it.
+pub fn draw(markers: Markers) -> Html {
+  var squares = List<Html>(), top_square_at = Map<Size, Size>()
+  for depot in markers.shut_depots {
+    top_square_at[depot.cell] = squares.size
+    squares.push(depot.square(:hollow))
+  }
+
+  for depot in markers.open_depots {
+    top_square_at[depot.cell] = squares.size
+    squares.push(depot.square(:solid))
+  }
+
+  var circles: Html = ""
+  for address in markers.addresses {
+    match top_square_at.get(address.cell) {
+      some(top) => squares[top].add(address.circle())
+      none => circles.add(address.circle())
     }
   }
 
-  // Circles go under the squares, so that a town's addresses can't hide its depot. One that's on a
-  // depot's own cell fits inside the square, so it joins that square's layer.
-  for address in places.addresses {
-    (x, y) = layout.center(terrain, address.cell)
-    words = captions.of_address(address, arrivals[address.cell])
-    tooltip: Html = "<title>{words}</title>"
-    layers[top_layer_at.get(address.cell) else 0].push(
-      "<circle cx=\"{x}\" cy=\"{y}\" r=\"4\" fill=\"white\" stroke=\"black\">{tooltip}</circle>\n"
-    )
-    if board.place(:address, words, x, y) is some(spot) { texts.push(label(words, spot, "normal")) }
-  }
-
-  // The pointer goes through labels, to the tooltips under them.
-  """
-    {rectangles.draw(closures.zones, layout)}{routes.draw(terrain, places.addresses, arrivals, layout)}<g stroke-width="1.5">
-    {layers.map(layer => Html.join(layer))}</g>
-    <g font-size="13" stroke="white" stroke-opacity="0.85" stroke-width="3" stroke-linejoin="round" paint-order="stroke" pointer-events="none">
-    {texts_over_circles}{texts}</g>
-
-    """
+  "<g stroke-width=\"1.5\">\n{circles}{squares}</g>\n"
 }
 
 type Square = solid | hollow
 
-fn square(words: Str, center: (Int, Int), style: Square) -> Html {
-  (x, y) = (center.0 - 6, center.1 - 6)
-  tooltip: Html = "<title>{words}</title>"
+fn Marker.square(self, style: Square) -> Html {
+  (left, top) = (@x - square_size / 2, @y - square_size / 2)
   match style {
-    :solid =>
-      "<rect x=\"{x}\" y=\"{y}\" width=\"12\" height=\"12\" stroke=\"white\">{tooltip}</rect>\n"
-    :hollow => "<rect x=\"{x}\" y=\"{y}\" width=\"12\" height=\"12\" fill=\"white\" stroke=\"black\">{tooltip}</rect>\n"
+    :solid => "<rect x=\"{left}\" y=\"{top}\" width=\"{square_size}\" height=\"{square_size}\" stroke=\"white\">{@tooltip()}</rect>\n"
+    :hollow => "<rect x=\"{left}\" y=\"{top}\" width=\"{square_size}\" height=\"{square_size}\" fill=\"white\" stroke=\"black\">{@tooltip()}</rect>\n"
   }
 }
 
-fn label(words: Str, spot: Spot, weight: Str) -> Html {
-  "<text x=\"{spot.x}\" y=\"{spot.y + 4}\" text-anchor=\"{spot.anchor.name}\" font-weight=\"{weight}\">{words}</text>\n"
+fn Marker.circle(self) -> Html {
+  "<circle cx=\"{@x}\" cy=\"{@y}\" r=\"{circle_radius}\" fill=\"white\" stroke=\"black\">{@tooltip()}</circle>\n"
 }
+
+fn Marker.tooltip(self) -> Html { "<title>{@caption}</title>" }

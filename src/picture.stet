@@ -6,8 +6,8 @@ import ./closures { Closures }
 import ./contour
 import ./layout { Layout }
 import ./legend
-import ./markers
 import ./outline
+import ./overlay
 import ./palette
 import ./places { Places }
 import ./terrain { Terrain }
@@ -39,7 +39,7 @@ pub fn svg(
   key = legend.draw(shades, bands, content_width)
   map_top = margin + title_height + key.height + margin / 2
   layout = Layout { cell_size, width: content_width, margin }
-  marks = markers.draw(terrain, places, arrivals, layout, closures)
+  marks = overlay.draw(terrain, places, arrivals, layout, closures)
 
   width = content_width + 2 * margin
   height = map_top + terrain.height * cell_size + margin
