@@ -1,4 +1,4 @@
-import ./samples { Sample }
+import ./samples { Sample, flat_land }
 import ./terrain as terrains
 
 test "any two opposite corners give the same area" {
@@ -55,7 +55,7 @@ test "each cell gets the largest of the layers over it" (
   height: Side,
   picks: List<(u16, u16, u64)>,
 ) {
-  terrain = terrains.parse("{"1 ".repeat(width)}\n".repeat(height))
+  terrain = terrains.parse(flat_land(width, height))
   count = width * height
   layers = picks.map(((a, b, amount)) => Layer {
     area: between(terrain, Size(Int(a) % count), Size(Int(b) % count)),

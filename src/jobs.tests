@@ -88,6 +88,17 @@ pub fn Job.places_text(self) -> Text {
   text
 }
 
+// The places file, with an address on each of the sample's cells in place of the job's own.
+pub fn Job.places_everywhere(self) -> Text {
+  var text = Job { ..self, address_picks: [] }.places_text()
+  for cell in 0..@sample.cell_count() {
+    (column, row) = @position(cell)
+    text.add("address {column + 1} {row + 1} A{cell}\n")
+  }
+
+  text
+}
+
 // Up to five lines, so that some land stays open.
 fn Job.closures(self) -> [Closure] { @closure_picks.first_items(5) }
 

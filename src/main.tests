@@ -2,8 +2,8 @@
 import server/scenarios { CommandResult, check_all_or_nothing, read_file, run_command, write_file }
 import ./jobs { Closure, Job, Sea }
 import ./picture_checks { check_picture }
-import ./samples { Sample }
-import ./svg_reader
+import ./samples { Sample, flat_land }
+import ./svg_reader { Page }
 
 const grid = """
   5 10 10 30 ~ 1
@@ -30,12 +30,52 @@ const served = """
 
   """
 
+const marsh = "1 9 1\n"
+const mill_and_farm = "depot 1 1 Mill\naddress 3 1 Farm\n"
+
 fn with_tool(scene: fn()) {
   scenarios.run(main, autostart: false, files: [("grid", grid), ("marks", marks)], scene)
 }
 
 fn refusal(message: Str) -> CommandResult {
   CommandResult { exit_code: 2, stderr: "isochrone: {message}\n" }
+}
+
+fn write_files(files: [(Str, Str)]) {
+  for (name, text) in files { write_file(name, text) }
+}
+
+// What a run that succeeded has printed and saved.
+data Answer { printed: Text, svg: Text }
+
+fn Answer.lines(self) -> List<Text> { @printed.lines().map(line => "{line}") }
+fn Answer.page(self) -> Page { svg_reader.read(@svg) }
+
+// Saves the texts as grid, marks and today, and expects a run on them to succeed.
+fn answer_for(
+  terrain: Str,
+  listed: Str,
+  today: Str? = none,
+  options: Str = "",
+  closures_option: Str = "-c",
+) -> Answer {
+  write_files([("grid", terrain), ("marks", listed)])
+  var arguments = "grid marks -o map.svg {options}"
+  if today is some(text) {
+    write_file("today", text)
+    arguments.add(" {closures_option} today")
+  }
+
+  outcome = run_command(arguments)
+  expect outcome.exit_code == 0 and outcome.stderr == ""
+  Answer { printed: outcome.stdout, svg: read_file("map.svg") else panic("no picture was saved") }
+}
+
+// The lines of the table that compares today with the usual, by either spelling of the option.
+fn compared(terrain: Str, listed: Str, today: Str) -> List<Text> {
+  answer = answer_for(terrain, listed, today, closures_option: each("-c", "--closures"))
+  expect answer.printed.ends_with("same\n")
+  answer.lines()
 }
 
 test "prints which depot serves each address" with scenarios {
@@ -136,11 +176,11 @@ test "tabs that shift nothing are ignored, as are any in the places file" with s
   })
 }
 
-// The number of shades in the picture that a run with these options saves.
+// The number of shades in the picture. No option may change the table.
 fn shade_count(options: Str) -> Int {
-  expect run_command("grid marks -o map.svg {options}") == CommandResult { stdout: served }
-  saved = read_file("map.svg") else panic("no picture was saved")
-  saved.count("<path fill")
+  answer = answer_for(grid, marks, options: options)
+  expect answer.printed == served
+  answer.svg.count("<path fill")
 }
 
 test "the options set the bands" with scenarios {
@@ -156,10 +196,7 @@ test "the options set the bands" with scenarios {
 
 test "by default the lines are at 20, 40 and 60 minutes" with scenarios {
   with_tool(() => {
-    write_file("grid", "0 19 1 19 1 19 1 999")
-    write_file("marks", "depot 1 1 Yard")
-    expect run_command("grid marks -o map.svg").exit_code == 0
-    page = svg_reader.read(read_file("map.svg") else panic("no picture was saved"))
+    page = answer_for("0 19 1 19 1 19 1 999", "depot 1 1 Yard").page()
     expect page.shapes.map(shape => shape.words).filter(words => words.ends_with(" min"))
       == ["0–19 min", "20–39 min", "40–59 min", "60+ min"]
   })
@@ -167,10 +204,7 @@ test "by default the lines are at 20, 40 and 60 minutes" with scenarios {
 
 // The colors of the regions in the picture of this terrain, which has a depot in its first cell.
 fn region_colors(terrain: Str, options: Str) -> List<Text> {
-  write_file("grid", terrain)
-  write_file("marks", "depot 1 1 Mill Yard\naddress 4 1 Hill Farm")
-  expect run_command("grid marks -o map.svg {options}").exit_code == 0
-  page = svg_reader.read(read_file("map.svg") else panic("no picture was saved"))
+  page = answer_for(terrain, "depot 1 1 Mill Yard\naddress 4 1 Hill Farm", options: options).page()
   paths = page.shapes.filter(shape => shape.kind is :path)
   paths.map(path => path.attributes["fill"]).filter(fill => fill != "none")
 }
@@ -196,11 +230,10 @@ test "with up to 10 bands asked for, a band's color doesn't depend on the map" w
 
 test "the largest time that a terrain allows is printed and drawn" with scenarios {
   with_tool(() => {
-    write_file("grid", "0 9223372036854775807")
-    write_file("marks", "depot 1 1 Yard\naddress 2 1 Far")
-    outcome = run_command("grid marks -o map.svg -w 1 -n 9223372036854775807")
-    expect outcome.stdout.lines()[1..] == ["Far      Yard   9223372036854775807"]
-    expect read_file("map.svg") is some(saved) and saved.contains(">9223372036854775806+ min<")
+    listed = "depot 1 1 Yard\naddress 2 1 Far"
+    answer = answer_for("0 9223372036854775807", listed, options: "-w 1 -n 9223372036854775807")
+    expect answer.lines()[1..] == ["Far      Yard   9223372036854775807"]
+    expect answer.svg.contains(">9223372036854775806+ min<")
   })
 }
 
@@ -253,33 +286,28 @@ test "the table matches the model at every cell" (sample: Sample) with scenarios
   }
 
   with_tool(() => {
-    write_file("grid", sample.terrain_text())
-    write_file("marks", listed)
-    outcome = run_command("grid marks -o map.svg")
-    expect outcome.exit_code == 0
-    expect outcome.stdout.lines().map(line => line.words().list().join(" ")) == expected
+    lines = answer_for(sample.terrain_text(), listed).lines()
+    expect lines.map(line => line.words().list().join(" ")) == expected
   })
 }
 
-fn saved_picture(job: Job) -> Text {
-  write_file("grid", job.terrain_text())
-  write_file("marks", job.places_text())
-  write_file("today", job.closures_text())
-  option = if job.closure_picks.is_empty() { "" } else { " -c today" }
-  outcome = run_command("grid marks -o map.svg -w {job.band_width} -n {job.band_count}{option}")
-  expect outcome.exit_code == 0
-  read_file("map.svg") else panic("no picture was saved")
+fn answer_to(job: Job) -> Answer {
+  today = if job.closure_picks.is_empty() { none } else { some(job.closures_text()) }
+  options = "-w {job.band_width} -n {job.band_count}"
+  answer_for(job.terrain_text(), job.places_text(), today, options)
 }
+
+fn check_job(job: Job) { with_tool(() => check_picture(job, answer_to(job).svg)) }
 
 test "the saved picture shows the example, at each size of cell" with scenarios {
   job = Job.example(each(Sea.all))
   expect Set.of(job.shades()).size == 4 + 3
-  with_tool(() => check_picture(job, saved_picture(job)))
+  check_job(job)
 }
 
 test "the saved picture shows what the model says" (job: Job) with scenarios {
   usual = Job { ..job, closure_picks: [], has_namesakes: false }
-  with_tool(() => check_picture(usual, saved_picture(usual)))
+  check_job(usual)
 }
 
 test "the saved picture shows the example's closures, at each size of cell" with scenarios {
@@ -289,11 +317,11 @@ test "the saved picture shows the example's closures, at each size of cell" with
   }
 
   expect job.shades().has(:closed) and job.shades()[22] == :cut_off
-  with_tool(() => check_picture(job, saved_picture(job)))
+  check_job(job)
 }
 
 test "the saved picture shows what the model says of today" (job: Job) with scenarios {
-  with_tool(() => check_picture(job, saved_picture(job)))
+  check_job(job)
 }
 
 // Random jobs seldom have several rectangles on the same cells, so this adds three to their others.
@@ -306,7 +334,7 @@ test "the saved picture names each of the rectangles on the same cells" (
   twins: List<Closure> = [:close(a, b), :crawl(b, a, 5), :slow(a, b, 3)]
   picks = (if is_closed_last { twins.reversed() } else { twins }) + job.closure_picks
   shared = Job { ..job, closure_picks: picks }
-  with_tool(() => check_picture(shared, saved_picture(shared)))
+  check_job(shared)
 }
 
 test "the order of the closures changes nothing" (job: Job) with scenarios {
@@ -334,7 +362,7 @@ test "closures in several files are as good as in one, and none is overwritten" 
   for at, line in job.closures_text().lines() { texts[Int(deal[at])].add("{line}\n") }
   with_tool(() => {
     write_file("grid", job.terrain_text())
-    write_file("marks", everywhere(job))
+    write_file("marks", job.places_everywhere())
     write_file("today", job.closures_text())
     for file in Dealt.all {
       text = texts[Int(file)]
@@ -356,7 +384,7 @@ test "closures in several files are as good as in one, and none is overwritten" 
 
 test "the saved picture labels each place that has room" with scenarios {
   with_tool(() => {
-    page = svg_reader.read(saved_picture(Job.example(:absent)))
+    page = answer_to(Job.example(:absent)).page()
     labels = page.shapes.filter(shape => shape.kind is :text).map(text => text.words)
     expect labels.last_items(9).join("; ")
       == "D0; D1; A0, 13 min; A1, 4 min; A2, unreachable; A3, unreachable; A4, 11 min; A5, 6 min; A6, 0 min"
@@ -366,24 +394,14 @@ test "the saved picture labels each place that has room" with scenarios {
 test "a legend of many bands wraps, and the map makes room for it" with scenarios {
   job = Job { ..Job.example(:absent), band_width: 1, band_count: 20 }
   expect Set.of(job.shades()).size > 10
-  with_tool(() => check_picture(job, saved_picture(job)))
+  check_job(job)
 }
-
-// The picture of these three files.
-fn picture_of(terrain: Str, listed: Str, closed: Str = "") -> svg_reader.Page {
-  write_files([("grid", terrain), ("marks", listed), ("today", closed)])
-  option = if closed.is_empty() { "" } else { " -c today" }
-  expect run_command("grid marks -o map.svg{option}").exit_code == 0
-  svg_reader.read(read_file("map.svg") else panic("no picture was saved"))
-}
-
-fn flat_land(columns: Int, rows: Int) -> Text { "{"1 ".repeat(columns)}\n".repeat(rows) }
 
 test "a depot can be seen among the houses around it" with scenarios {
   houses = ["49 3", "50 3", "51 3", "49 4", "51 4", "49 5", "50 5", "51 5"]
   listed = "depot 50 4 Yard\n" + houses.map(house => "address {house} House\n").join("")
   with_tool(() => {
-    page = picture_of(flat_land(300, 8), listed)
+    page = answer_for(flat_land(300, 8), listed).page()
     depot = page.shapes.first_where(shape => shape.words == "Yard") else panic("no marker")
     nearby =
       page.shapes.filter(shape => shape.words != "" and shape.frame().overlaps(depot.frame()))
@@ -401,7 +419,8 @@ test "addresses on the cells of shut depots don't cover the open one between the
     """
 
   with_tool(() => {
-    page = picture_of(flat_land(250, 10), listed, "shut West\nshut East\n")
+    answer = answer_for(flat_land(250, 10), listed, "shut West\nshut East\n")
+    page = answer.page()
     depot = page.shapes.first_where(shape => shape.words == "Mill Yard") else panic("no marker")
     (x, y) = depot.frame().center()
     for across in -5..=5 {
@@ -409,7 +428,7 @@ test "addresses on the cells of shut depots don't cover the open one between the
     }
 
     expect svg_reader.tooltip_at(page.shapes, (x - 7.5, y)) == "Bakery, 1 min"
-    expect run_command("grid marks -o map.svg -c today").stdout.lines() == [
+    expect answer.lines() == [
       "Address  Depot      Minutes  Usual depot  Usual minutes  Change",
       "Bakery   Mill Yard        1  West                     0  moved",
       "Forge    Mill Yard        1  East                     0  moved",
@@ -421,7 +440,8 @@ test "addresses on the cells of shut depots don't cover the open one between the
 
 test "a name in capitals doesn't cover the next marker" with scenarios {
   with_tool(() => {
-    page = picture_of(flat_land(50, 8), "depot 2 2 WOODHAM COMMON WAREHOUSE\naddress 13 2 Farm")
+    page =
+      answer_for(flat_land(50, 8), "depot 2 2 WOODHAM COMMON WAREHOUSE\naddress 13 2 Farm").page()
     farm = page.shapes.first_where(shape => shape.kind is :circle) else panic("no marker")
     texts = page.shapes.filter(shape => shape.kind is :text)
     expect texts.any(text => text.words == "WOODHAM COMMON WAREHOUSE")
@@ -434,27 +454,24 @@ test "a depot's name may run into the margin, but not off the page" with scenari
   with_tool(() => {
     for (length, is_shown) in [(49, true), (50, false)] {
       name = "D".repeat(length)
-      page = picture_of(flat_land(125, 8), "depot 67 4 {name}")
+      page = answer_for(flat_land(125, 8), "depot 67 4 {name}").page()
       expect page.shapes.any(shape => shape.kind is :text and shape.words == name) == is_shown
     }
   })
 }
 
 test "a depot in a town has its name on the picture" with scenarios {
-  with_tool(() => {
-    write_file("grid", "{"1 ".repeat(100)}\n".repeat(5))
-    write_file(
-      "marks",
-      """
-        depot 50 3 Mill Yard
-        address 48 2 Bakery
-        address 52 2 Chapel
-        address 48 4 Forge
-        address 52 4 School
-        """,
-    )
+  listed = """
+    depot 50 3 Mill Yard
+    address 48 2 Bakery
+    address 52 2 Chapel
+    address 48 4 Forge
+    address 52 4 School
+    """
 
-    expect run_command("grid marks -o map.svg").stdout.lines() == [
+  with_tool(() => {
+    answer = answer_for(flat_land(100, 5), listed)
+    expect answer.lines() == [
       "Address  Depot      Minutes",
       "Bakery   Mill Yard        3",
       "Chapel   Mill Yard        3",
@@ -462,13 +479,12 @@ test "a depot in a town has its name on the picture" with scenarios {
       "School   Mill Yard        3",
     ]
 
-    page = svg_reader.read(read_file("map.svg") else panic("no picture was saved"))
-    expect page.shapes.any(shape => shape.kind is :text and shape.words == "Mill Yard")
+    expect answer.page().shapes.any(shape => shape.kind is :text and shape.words == "Mill Yard")
   })
 }
 
 // How far right of its marker's center a label starts, and how far below it.
-fn label_offset(page: svg_reader.Page, words: Str) -> (F64, F64) {
+fn label_offset(page: Page, words: Str) -> (F64, F64) {
   [marker, label] = page.shapes.filter(shape => shape.words == words) else panic("no label")
   (x, y) = marker.frame().center()
   (label.frame().left - x, (label.frame().center().1 - y).round())
@@ -478,8 +494,9 @@ test "a reached address's label isn't level with an unreachable one's circle" wi
   terrain = "{"~ ".repeat(60)}\n".repeat(3) + flat_land(60, 5)
   listed = "depot 20 8 Mill Yard\naddress 3 4 Bakery\naddress 5 4 Forge\naddress 3 3 Houseboat\n"
   with_tool(() => {
-    expect label_offset(picture_of(terrain, listed), "Bakery, 21 min") == (10, 16)
-    expect run_command("grid marks -o map.svg").stdout.lines() == [
+    answer = answer_for(terrain, listed)
+    expect label_offset(answer.page(), "Bakery, 21 min") == (10, 16)
+    expect answer.lines() == [
       "Address    Depot          Minutes",
       "Bakery     Mill Yard           21",
       "Forge      Mill Yard           19",
@@ -491,19 +508,13 @@ test "a reached address's label isn't level with an unreachable one's circle" wi
 test "an open depot's name isn't level with a shut one's square" with scenarios {
   listed = "depot 3 4 Mill Yard\ndepot 3 3 North Gate\naddress 5 4 Forge\n"
   with_tool(() => {
-    expect label_offset(picture_of(flat_land(60, 8), listed, "shut North Gate"), "Mill Yard")
-      == (10, 16)
+    page = answer_for(flat_land(60, 8), listed, "shut North Gate").page()
+    expect label_offset(page, "Mill Yard") == (10, 16)
   })
 }
 
 // What pointing shows at each pixel inside a rectangle of cells, on a map that's 100 cells wide.
-fn tooltips_within(
-  page: svg_reader.Page,
-  left: Int,
-  top: Int,
-  right: Int,
-  bottom: Int,
-) -> List<Text> {
+fn tooltips_within(page: Page, left: Int, top: Int, right: Int, bottom: Int) -> List<Text> {
   map = (page.shapes.first_where(shape => shape.kind is :path) else panic("there's no map")).frame()
   var shown = List<Text>()
   for y in (top - 1) * 10..bottom * 10 {
@@ -521,38 +532,29 @@ const yard_and_farm = "depot 2 5 Mill Yard\naddress 40 5 Farm\n"
 test "a closed bridge says so, under road works with the same corners" with scenarios {
   lines: List<Text> = ["crawl 85 4 80 2 5 Road works", "close 80 2 85 4 Bridge"]
   with_tool(() => {
-    page = picture_of(flat_land(100, 10), yard_and_farm, each(lines, lines.reversed()).join("\n"))
+    page =
+      answer_for(flat_land(100, 10), yard_and_farm, each(lines, lines.reversed()).join("\n")).page()
     expect tooltips_within(page, 80, 2, 85, 4) == ["Bridge, closed\nRoad works, 5 min a cell"]
   })
 }
 
 test "a rectangle's tooltip shows through a label" with scenarios {
-  closed = "crawl 85 4 80 2 5 Road works\nclose 80 2 85 4 Bridge\ncrawl 5 5 7 5 5 Market\n"
+  today = "crawl 85 4 80 2 5 Road works\nclose 80 2 85 4 Bridge\ncrawl 5 5 7 5 5 Market\n"
   with_tool(() => {
-    page = picture_of(flat_land(100, 10), yard_and_farm, closed)
+    answer = answer_for(flat_land(100, 10), yard_and_farm, today)
+    page = answer.page()
     expect label_offset(page, "Mill Yard") == (10, 0)
     expect tooltips_within(page, 5, 5, 7, 5) == ["Market, 5 min a cell"]
-    expect run_command("grid marks -o map.svg -c today").stdout.lines()[1]
-      == "Farm     Mill Yard       40  Mill Yard               38  later"
+    expect answer.lines()[1] == "Farm     Mill Yard       40  Mill Yard               38  later"
   })
 }
 
 test "a rectangle's tooltip shows through a route, but not a marker" with scenarios {
   with_tool(() => {
-    page = picture_of(flat_land(100, 10), yard_and_farm, "slow 30 1 40 10 0 Fog")
+    page = answer_for(flat_land(100, 10), yard_and_farm, "slow 30 1 40 10 0 Fog").page()
     expect tooltips_within(page, 30, 5, 32, 5) == ["Fog, +0 min"]
     expect tooltips_within(page, 40, 5, 40, 5) == ["Fog, +0 min", "Farm, 38 min"]
   })
-}
-
-// Runs the command on these three files, and returns the lines that it prints.
-fn compared(terrain: Str, listed: Str, closed: Str) -> List<Text> {
-  write_file("grid", terrain)
-  write_file("marks", listed)
-  write_file("today", closed)
-  outcome = run_command("grid marks -o map.svg {each("-c", "--closures")} today")
-  expect outcome.exit_code == 0 and outcome.stderr == "" and outcome.stdout.ends_with("same\n")
-  outcome.stdout.lines().map(line => "{line}")
 }
 
 test "closed roads make addresses later, move them or lose them" with scenarios {
@@ -575,9 +577,9 @@ test "closed roads make addresses later, move them or lose them" with scenarios 
     address 1 5 Heron Island
     """
 
-  closed = "close 3 1 3 1 Mill Bridge\nclose 5 4 3 4 Ford\n"
+  today = "close 3 1 3 1 Mill Bridge\nclose 5 4 3 4 Ford\n"
   with_tool(() => {
-    expect compared(terrain, listed, closed) == [
+    expect compared(terrain, listed, today) == [
       "Address       Depot            Minutes  Usual depot  Usual minutes  Change",
       "Bakery        Mill Yard              2  Mill Yard                2  same",
       "Ferry Inn     Mill Yard              8  Mill Yard                3  later",
@@ -604,9 +606,9 @@ test "a name shuts every depot that has exactly that name" with scenarios {
     address 6 1 School
     """
 
-  closed = "# both yards\r\n\r\nshut\tNorth   Gate \r\nshut North Gate\r\n"
+  today = "# both yards\r\n\r\nshut\tNorth   Gate \r\nshut North Gate\r\n"
   with_tool(() => {
-    expect compared(terrain, listed, closed) == [
+    expect compared(terrain, listed, today) == [
       "Address    Depot             Minutes  Usual depot  Usual minutes  Change",
       "Gatehouse  West                    5  North Gate               0  moved",
       "Chapel     West                    9  North Gate               4  moved",
@@ -629,7 +631,7 @@ test "delays add up, and closing beats slowing" with scenarios {
     address 4 2 Forge
     """
 
-  closed = """
+  today = """
     close 4 2 4 2 Slip
     slow 1 2 3 1 3 Snow
     slow 4 1 3 2 10 Road works
@@ -637,7 +639,7 @@ test "delays add up, and closing beats slowing" with scenarios {
     """
 
   with_tool(() => {
-    expect compared(terrain, listed, closed) == [
+    expect compared(terrain, listed, today) == [
       "Address    Depot          Minutes  Usual depot  Usual minutes  Change",
       "Office     Mill Yard            0  Mill Yard                0  same",
       "Chapel     Mill Yard           18  Mill Yard                2  later",
@@ -650,7 +652,7 @@ test "delays add up, and closing beats slowing" with scenarios {
   })
 }
 
-test "a crawl sets the minutes of each cell under it" with scenarios {
+test "each cell under a crawl takes at least the crawl's minutes" with scenarios {
   terrain = "1 1 2 1 5 1\n"
   listed = """
     depot 1 1 Mill Yard
@@ -661,9 +663,9 @@ test "a crawl sets the minutes of each cell under it" with scenarios {
     address 6 1 Hill Farm
     """
 
-  closed = "crawl 3 1 5 1 5 Road works\n"
+  today = "crawl 3 1 5 1 5 Road works\n"
   with_tool(() => {
-    expect compared(terrain, listed, closed) == [
+    expect compared(terrain, listed, today) == [
       "Address    Depot      Minutes  Usual depot  Usual minutes  Change",
       "Bakery     Mill Yard        1  Mill Yard                1  same",
       "Chapel     Mill Yard        6  Mill Yard                3  later",
@@ -691,9 +693,9 @@ test "a crawl can move an address to another depot" with scenarios {
     address 2 2 Bakery
     """
 
-  closed = "# Saturday\r\ncrawl\t3 1  2 1 6 Street   market\r\n"
+  today = "# Saturday\r\ncrawl\t3 1  2 1 6 Street   market\r\n"
   with_tool(() => {
-    expect compared(terrain, listed, closed) == [
+    expect compared(terrain, listed, today) == [
       "Address      Depot        Minutes  Usual depot  Usual minutes  Change",
       "Market Hall  Quarry Road       10  Mill Yard                2  moved",
       "Forge        Quarry Road        4  Mill Yard                3  moved",
@@ -716,14 +718,14 @@ test "where crawls overlap, the slowest counts" with scenarios {
     address 6 1 Hill Farm
     """
 
-  closed = """
+  today = """
     crawl 3 1 4 1 7 Convoy
     crawl 2 1 5 1 4 Road works
     crawl 2 1 5 1 4 Road works
     """
 
   with_tool(() => {
-    expect compared(terrain, listed, closed) == [
+    expect compared(terrain, listed, today) == [
       "Address    Depot      Minutes  Usual depot  Usual minutes  Change",
       "Bakery     Mill Yard        4  Mill Yard                1  later",
       "Chapel     Mill Yard       11  Mill Yard                3  later",
@@ -746,14 +748,14 @@ test "delays go on top of a crawl" with scenarios {
     address 5 1 School
     """
 
-  closed = """
+  today = """
     slow 3 1 5 1 3 Snow
     crawl 2 1 4 1 5 Road works
     slow 4 1 4 1 1 Ice
     """
 
   with_tool(() => {
-    expect compared(terrain, listed, closed) == [
+    expect compared(terrain, listed, today) == [
       "Address  Depot      Minutes  Usual depot  Usual minutes  Change",
       "Bakery   Mill Yard        5  Mill Yard                2  later",
       "Chapel   Mill Yard       13  Mill Yard                3  later",
@@ -782,13 +784,13 @@ test "closing beats a crawl, and water and cliffs stay as they are" with scenari
     address 4 3 Hill Farm
     """
 
-  closed = """
+  today = """
     close 3 3 3 3 Ford
     crawl 1 3 4 1 3 Fog
     """
 
   with_tool(() => {
-    expect compared(terrain, listed, closed) == [
+    expect compared(terrain, listed, today) == [
       "Address       Depot          Minutes  Usual depot  Usual minutes  Change",
       "Gatehouse     Mill Yard            0  Mill Yard                0  same",
       "Bakery        Mill Yard            3  Mill Yard                1  later",
@@ -816,9 +818,9 @@ test "a crawl that's quicker than the land makes no address sooner" with scenari
 }
 
 test "road works don't cancel the snow" with scenarios {
-  closed = "slow 2 1 2 1 3 Snow\n" + each("", "crawl 2 1 2 1 5 Works\n")
+  today = "slow 2 1 2 1 3 Snow\n" + each("", "crawl 2 1 2 1 5 Works\n")
   with_tool(() => {
-    expect compared(marsh, mill_and_farm, closed)[1]
+    expect compared(marsh, mill_and_farm, today)[1]
       == "Farm     Mill        13  Mill                    10  later"
   })
 }
@@ -833,9 +835,9 @@ test "delays go on top of the usual minutes or the crawl's, whichever are more" 
     address 6 1 Farm
     """
 
-  closed = "slow 2 1 5 1 3 Snow\ncrawl 2 1 6 1 5 Works\n"
+  today = "slow 2 1 5 1 3 Snow\ncrawl 2 1 6 1 5 Works\n"
   with_tool(() => {
-    expect compared("1 9 7 5 2 9\n", listed, closed) == [
+    expect compared("1 9 7 5 2 9\n", listed, today) == [
       "Address    Depot  Minutes  Usual depot  Usual minutes  Change",
       "Marsh End  Mill        12  Mill                     9  later",
       "Chapel     Mill        22  Mill                    16  later",
@@ -857,9 +859,9 @@ test "with every depot shut, everything is unreachable" with scenarios {
     address 4 1 Barge
     """
 
-  closed = "close 1 1 1 1 Flood\n"
+  today = "close 1 1 1 1 Flood\n"
   with_tool(() => {
-    expect compared(terrain, listed, closed) == [
+    expect compared(terrain, listed, today) == [
       "Address    Depot      Minutes  Usual depot  Usual minutes  Change",
       "Office     -      unreachable  Mill Yard                0  lost",
       "Hill Farm  -      unreachable  Mill Yard                2  lost",
@@ -881,9 +883,9 @@ test "another depot is a move, even with the same name and minutes" with scenari
     address 6 1 Forge
     """
 
-  closed = "slow 2 1 2 1 1 Market\n"
+  today = "slow 2 1 2 1 1 Market\n"
   with_tool(() => {
-    expect compared(terrain, listed, closed) == [
+    expect compared(terrain, listed, today) == [
       "Address  Depot  Minutes  Usual depot  Usual minutes  Change",
       "Bakery   Yard         3  Yard                     2  later",
       "Chapel   Yard         3  Yard                     3  moved",
@@ -947,18 +949,7 @@ test "bad closures are refused with their file, and leave the files alone" with 
   })
 }
 
-// The job with an address on each of its cells.
-fn everywhere(job: Job) -> Text {
-  var listed = Job { ..job, address_picks: [] }.places_text()
-  for cell in 0..job.sample.cell_count() {
-    (column, row) = job.position(cell)
-    listed.add("address {column + 1} {row + 1} A{cell}\n")
-  }
-
-  listed
-}
-
-fn answer(job: Job, nearest: (Int, Int)?) -> Text {
+fn served_by(job: Job, nearest: (Int, Int)?) -> Text {
   (minutes, depot) = nearest else return "- unreachable"
   "{job.depot_name(depot)} {minutes}"
 }
@@ -974,14 +965,14 @@ test "the comparison matches the model at every cell" (job: Job) with scenarios 
       else => "same"
     }
 
-    expected.push("A{cell} {answer(job, today)} {answer(job, usual[cell])} {change}")
+    expected.push("A{cell} {served_by(job, today)} {served_by(job, usual[cell])} {change}")
   }
 
   counts = ["lost", "moved", "later", "same"].map(
     change => "{expected.count(row => row.ends_with(change))} {change}"
   )
   with_tool(() => {
-    lines = compared(job.terrain_text(), everywhere(job), job.closures_text())
+    lines = compared(job.terrain_text(), job.places_everywhere(), job.closures_text())
     expect lines.map(line => line.words().list().join(" ")) == expected + ["", counts.join(", ")]
     expect not lines.any(line => line.ends_with(" "))
   })
@@ -990,7 +981,7 @@ test "the comparison matches the model at every cell" (job: Job) with scenarios 
 test "the usual columns are the plain table's, and today is never sooner" (job: Job)
     with scenarios {
   with_tool(() => {
-    lines = compared(job.terrain_text(), everywhere(job), job.closures_text())
+    lines = compared(job.terrain_text(), job.places_everywhere(), job.closures_text())
     plain = run_command("grid marks -o map.svg").stdout.lines()
     for at in 1..=job.sample.cell_count() {
       [name, _, today, depot, usual, _] = lines[at].words().list() else panic("not six columns")
@@ -998,13 +989,6 @@ test "the usual columns are the plain table's, and today is never sooner" (job: 
       if today.to_int() is some(now) { expect usual.to_int() is some(before) and before <= now }
     }
   })
-}
-
-const marsh = "1 9 1\n"
-const mill_and_farm = "depot 1 1 Mill\naddress 3 1 Farm\n"
-
-fn write_files(files: [(Str, Str)]) {
-  for (name, text) in files { write_file(name, text) }
 }
 
 test "a second closures file doesn't reopen the first one's bridge" with scenarios {
@@ -1111,8 +1095,7 @@ test "a tie goes to the first depot, but never by way of another's cell" with sc
     """
 
   with_tool(() => {
-    write_files([("grid", "1 1 1 0 0 2\n"), ("marks", listed)])
-    expect run_command("grid marks -o map.svg").stdout.lines() == [
+    expect answer_for("1 1 1 0 0 2\n", listed).lines() == [
       "Address    Depot      Minutes",
       "Office     West             0",
       "Bakery     Mill Yard        1",
@@ -1135,8 +1118,7 @@ test "a comment may follow a byte-order mark, and a name may have a #" with scen
   ]
 
   with_tool(() => {
-    write_files([("grid", "\u{feff}7 2 ~ 1\r3 ^ 1 ~\r"), ("marks", lines.join("\r"))])
-    expect run_command("grid marks -o map.svg").stdout.lines() == [
+    expect answer_for("\u{feff}7 2 ~ 1\r3 ^ 1 ~\r", lines.join("\r")).lines() == [
       "Address       Depot          Minutes",
       "Lot #4        Mill Yard            2",
       "Bakery        Mill Yard            3",
@@ -1159,8 +1141,7 @@ test "a file that's given twice counts twice, and huge minutes off open land are
     """
 
   with_tool(() => {
-    write_files([("grid", "1 2 0 1 ~\n"), ("marks", listed), ("today", today)])
-    expect run_command("grid marks -o map.svg -c today -c today").stdout.lines() == [
+    expect answer_for("1 2 0 1 ~\n", listed, today, options: "-c today").lines() == [
       "Address  Depot          Minutes  Usual depot  Usual minutes  Change",
       "Bakery   Mill Yard            8  Mill Yard                2  later",
       "Chapel   Mill Yard            8  Mill Yard                2  later",

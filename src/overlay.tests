@@ -1,16 +1,17 @@
 import ./closures as closure_lists
 import ./places as place_lists
 import ./plans
+import ./samples { flat_land }
 import ./terrain as terrains
 import ./typesetting
 
-fn drawn(marks: Str, grid: Str = "1 9 1 ~\n1 1 1 ~", closed: Str = "") -> Text {
+fn drawn(marks: Str, grid: Str = "1 9 1 ~\n1 1 1 ~", today: Str = "") -> Text {
   terrain = terrains.parse(grid)
   places = place_lists.parse(marks, terrain)
-  closures = closure_lists.parse(closed, terrain, places.depots)
-  today = plans.plan(terrain, places.depots, closures) else panic("the delays are small")
+  closures = closure_lists.parse(today, terrain, places.depots)
+  planned = plans.plan(terrain, places.depots, closures) else panic("the delays are small")
   layout = Layout { cell_size: 10, width: 400, margin: 24 }
-  draw(today.terrain, places, today.arrivals, layout, closures).xml()
+  draw(planned.terrain, places, planned.arrivals, layout, closures).xml()
 }
 
 test "places are marked on their cells, with their names and times" {
@@ -34,34 +35,34 @@ test "a crowded depot leaves a later one its only free room" {
   // The spot that Yard would like best overlaps the one free spot of Dock, between the two.
   houses = ["3 1", "3 3", "3 5", "5 1", "5 5", "11 1", "11 3", "11 5"]
   marks = "depot 1 3 Yard\ndepot 9 3 Dock" + houses.map(house => "\naddress {house} A").join("")
-  markup = drawn(marks, "{"1 ".repeat(11)}\n".repeat(5))
+  markup = drawn(marks, flat_land(11, 5))
   expect markup.contains(`<text x="75" y="29" text-anchor="end" font-weight="bold">Dock<`)
   expect markup.contains(">Yard</text>")
 }
 
 test "a depot that's shut, by name or by a closure, is hollow and says so" {
-  markup = drawn("depot 1 1 North Gate", closed: each("shut North Gate", "close 1 1 2 2 Flood"))
+  markup = drawn("depot 1 1 North Gate", today: each("shut North Gate", "close 1 1 2 2 Flood"))
   expect markup.contains(`fill="white" stroke="black"><title>North Gate (shut)</title></rect>`)
   expect markup.contains(`font-weight="bold">North Gate (shut)</text>`)
 }
 
 test "a rectangle's tooltip has its name and its effect" {
-  closed = "slow 4 1 4 2 099999999999999999999 Ice & <snow>\nclose 2 1 3 1 Mill Bridge"
-  markup = drawn("depot 1 1 Yard", closed: closed)
+  today = "slow 4 1 4 2 099999999999999999999 Ice & <snow>\nclose 2 1 3 1 Mill Bridge"
+  markup = drawn("depot 1 1 Yard", today: today)
   expect markup.contains("<title>Ice &amp; &lt;snow&gt;, +99999999999999999999 min</title>")
   expect markup.contains("<title>Mill Bridge, closed</title>")
 }
 
 test "a crawl's tooltip has its pace, even where it changes nothing" {
-  closed = "crawl 1 1 2 1 05 Road works\ncrawl 4 1 4 2 099999999999999999999 Regatta"
-  markup = drawn("depot 1 1 Yard", closed: closed)
+  today = "crawl 1 1 2 1 05 Road works\ncrawl 4 1 4 2 099999999999999999999 Regatta"
+  markup = drawn("depot 1 1 Yard", today: today)
   expect markup.contains("<title>Road works, 5 min a cell</title>")
   expect markup.contains("<title>Regatta, 99999999999999999999 min a cell</title>")
 }
 
 test "a shared tooltip has each line, even a repeated one, and closed ones first" {
-  closed = "slow 2 1 3 2 3 Snow\nclose 3 1 2 2 Weir\ncrawl 2 2 3 1 5 Fog\nslow 2 1 3 2 3 Snow"
-  expect drawn("depot 1 1 Yard", closed: closed)
+  today = "slow 2 1 3 2 3 Snow\nclose 3 1 2 2 Weir\ncrawl 2 2 3 1 5 Fog\nslow 2 1 3 2 3 Snow"
+  expect drawn("depot 1 1 Yard", today: today)
     .contains("<title>Weir, closed\nFog, 5 min a cell\nSnow, +3 min\nSnow, +3 min</title>")
 }
 
@@ -88,7 +89,7 @@ test "a name that runs from right to left doesn't take the minutes with it" {
 
 test "nor does it take a rectangle's delay, or reverse the word shut" {
   name = each("חוות הגליל 7", "Ab\u{202e}c")
-  markup = drawn("depot 1 1 {name}", closed: "shut {name}\nslow 1 1 1 1 3 {name}")
+  markup = drawn("depot 1 1 {name}", today: "shut {name}\nslow 1 1 1 1 3 {name}")
   texts = markup.split('<').map(element => "{element.cut('>').1 else ""}")
   names = texts.filter_map(
     text => (text.strip_suffix(", +3 min") else text.strip_suffix(" (shut)")).map(

@@ -1,5 +1,8 @@
 // Small generated maps, and a slow model of travel on them that shares no code with the program.
 
+// A terrain file in which every cell takes a minute.
+pub fn flat_land(columns: Int, rows: Int) -> Text { "{"1 ".repeat(columns)}\n".repeat(rows) }
+
 // There are few costs, so that ties are common.
 pub table Tile | word: Str | cost: Int? {
   free         | "0"       | 0

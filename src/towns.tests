@@ -5,6 +5,7 @@ import ./picture
 import ./picture_checks { check_no_label_strays, points_to }
 import ./places { Place, Places }
 import ./plans
+import ./samples { flat_land }
 import ./svg_reader { Frame, Page, Shape }
 import ./terrain as terrains
 import ./typesetting
@@ -39,7 +40,7 @@ fn Town.houses(self) -> List<Place> {
 }
 
 fn Town.page(self, depot_names: [Text], addresses: List<Place>, shut: [Text] = []) -> Page {
-  terrain = terrains.parse("{"1 ".repeat(@plain.columns)}\n".repeat(town_rows))
+  terrain = terrains.parse(flat_land(@plain.columns, town_rows))
   depots = List.filled_by(depot_names.size, at => Place {
     name: depot_names[at],
     cell: @cell(Int(@depot_picks[at])),
