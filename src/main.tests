@@ -5,12 +5,12 @@ import ./picture_checks { check_picture }
 import ./samples { Sample, flat_land }
 import ./svg_reader { Page }
 
-const grid = """
+pub const grid = """
   5 10 10 30 ~ 1
   5  ^ 10 10 ~ ~
   """
 
-const marks = """
+pub const marks = """
   depot 1 1 West
   depot 4 2 East
   address 2 1 Orchard
@@ -20,7 +20,7 @@ const marks = """
   address 5 2 Houseboat
   """
 
-const served = """
+pub const served = """
   Address    Depot      Minutes
   Orchard    West            10
   Hill farm  West            20
@@ -30,29 +30,29 @@ const served = """
 
   """
 
-const marsh = "1 9 1\n"
+pub const marsh = "1 9 1\n"
 const mill_and_farm = "depot 1 1 Mill\naddress 3 1 Farm\n"
 
-fn with_tool(scene: fn()) {
+pub fn with_tool(scene: fn()) {
   scenarios.run(main, autostart: false, files: [("grid", grid), ("marks", marks)], scene)
 }
 
-fn refusal(message: Str) -> CommandResult {
+pub fn refusal(message: Str) -> CommandResult {
   CommandResult { exit_code: 2, stderr: "isochrone: {message}\n" }
 }
 
-fn write_files(files: [(Str, Str)]) {
+pub fn write_files(files: [(Str, Str)]) {
   for (name, text) in files { write_file(name, text) }
 }
 
 // What a run that succeeded has printed and saved.
-data Answer { printed: Text, svg: Text }
+pub data Answer { printed: Text, svg: Text }
 
-fn Answer.lines(self) -> List<Text> { @printed.lines().map(line => "{line}") }
-fn Answer.page(self) -> Page { svg_reader.read(@svg) }
+pub fn Answer.lines(self) -> List<Text> { @printed.lines().map(line => "{line}") }
+pub fn Answer.page(self) -> Page { svg_reader.read(@svg) }
 
 // Saves the texts as grid, marks and today, and expects a run on them to succeed.
-fn answer_for(
+pub fn answer_for(
   terrain: Str,
   listed: Str,
   today: Str? = none,
@@ -76,219 +76,6 @@ fn compared(terrain: Str, listed: Str, today: Str) -> List<Text> {
   answer = answer_for(terrain, listed, today, closures_option: each("-c", "--closures"))
   expect answer.printed.ends_with("same\n")
   answer.lines()
-}
-
-test "prints which depot serves each address" with scenarios {
-  with_tool(() => {
-    expect run_command("grid marks -o map.svg") == CommandResult { stdout: served }
-  })
-}
-
-test "reads files that were saved on Windows" with scenarios {
-  with_tool(() => {
-    write_file("grid", "\u{feff}" + grid.replace("\n", "\r\n"))
-    write_file("marks", "\u{feff}" + marks.replace("\n", "\r\n"))
-    expect run_command("grid marks -o map.svg") == CommandResult { stdout: served }
-  })
-}
-
-test "a CR alone ends a line" with scenarios {
-  with_tool(() => {
-    write_file("grid", grid.replace("\n", "\r"))
-    write_file("marks", marks.replace("\n", "\r"))
-    expect run_command("grid marks -o map.svg") == CommandResult { stdout: served }
-
-    write_file("bad", "1 2\r3 4\r\n5")
-    expect run_command("bad marks -o map.svg")
-      == refusal("bad: line 3: this row has 1 cell, but the first has 2")
-  })
-}
-
-test "a name can't send control codes to the terminal" with scenarios {
-  with_tool(() => {
-    write_file("marks", "depot 1 1 A\u{1b}\naddress 1 1 B\u{7}")
-    expect run_command("grid marks -o map.svg").stdout
-      == "Address  Depot  Minutes\nB\u{fffd}       A\u{fffd}           0\n"
-  })
-}
-
-test "bad input is refused with its file and line" with scenarios {
-  with_tool(() => {
-    expect run_command("nothing marks -o map.svg") == refusal("nothing: no such file or folder")
-    write_file("bad", "1 2\n3")
-    expect run_command("bad marks -o map.svg")
-      == refusal("bad: line 2: this row has 1 cell, but the first has 2")
-    write_file("bad", "depot 7 1 Far")
-    expect run_command("grid bad -o map.svg")
-      == refusal("bad: line 1: the map only has columns 1 to 6 and rows 1 to 2")
-  })
-}
-
-test "each other mistake in a file has its own message" with scenarios {
-  with_tool(() => {
-    for (text, message) in [
-      ("", "the terrain has no cells"),
-      ("1 x", "line 1, cell 2: expected whole minutes, ~ for water or ^ for a cliff"),
-      (
-        "9223372036854775807\n1",
-        "line 2: the costs add up to more than 9223372036854775807 minutes",
-      ),
-    ] {
-      write_file("bad", text)
-      expect run_command("bad marks -o map.svg") == refusal("bad: {message}")
-    }
-
-    for (text, message) in [
-      ("address 1 1 Farm", "there is no depot"),
-      ("depot 1 1", "line 1: expected depot or address, then a column, a row and a name"),
-      ("depot 1 1 Yard\ndepot 5 1 Raft", "line 2: a depot can't be on water or a cliff"),
-    ] {
-      write_file("bad", text)
-      expect run_command("grid bad -o map.svg") == refusal("bad: {message}")
-    }
-
-    expect read_file("map.svg") is none
-  })
-}
-
-test "an empty cell that would shift others is refused" with scenarios {
-  with_tool(() => {
-    write_file("marks", "depot 1 1 Mill Yard\naddress 1 2 Hill Farm\n")
-    for (text, place) in [
-      ("1\t\t1\t1\n1\t1\t\t1\n1\t1\t\t1\n", "line 1, cell 2"),
-      ("1\t2\t\r\n \t3\t4\r\n", "line 2, cell 1"),
-      ("1\t1\n\n\t\n1\t1\n5\t5\n", "line 3, cell 1"),
-      ("1 2 3\n1 2\t \t3\n", "line 2, cell 3"),
-    ] {
-      write_file("grid", text)
-      expect run_command("grid marks -o map.svg") == refusal("grid: {place}: this cell is empty")
-      expect read_file("map.svg") is none
-    }
-  })
-}
-
-test "tabs that shift nothing are ignored, as are any in the places file" with scenarios {
-  with_tool(() => {
-    write_file("grid", "  1\t 2 \t~\t\t\n   \n3   14\t5\t\t\n\t\t\t\t\n")
-    write_file("marks", "depot\t\t1\t1\tMill Yard\n\t\naddress\t3\t2\t\tHill Farm\n")
-    expect run_command("grid marks -o map.svg")
-      == CommandResult { stdout: "Address    Depot      Minutes\nHill Farm  Mill Yard       21\n" }
-  })
-}
-
-// The number of shades in the picture. No option may change the table.
-fn shade_count(options: Str) -> Int {
-  answer = answer_for(grid, marks, options: options)
-  expect answer.printed == served
-  answer.svg.count("<path fill")
-}
-
-test "the options set the bands" with scenarios {
-  // The times are 0, 5, 10, 20 and 30, and there are three unreachable shades.
-  with_tool(() => {
-    expect shade_count("") == 2 + 3
-    expect shade_count("--band-width 5") == 4 + 3
-    expect shade_count("-w 5 -n 9223372036854775807") == 5 + 3
-    expect shade_count("-w 9223372036854775807") == 1 + 3
-    expect shade_count("--bands 1") == 1 + 3
-  })
-}
-
-test "by default the lines are at 20, 40 and 60 minutes" with scenarios {
-  with_tool(() => {
-    page = answer_for("0 19 1 19 1 19 1 999", "depot 1 1 Yard").page()
-    expect page.shapes.map(shape => shape.words).filter(words => words.ends_with(" min"))
-      == ["0–19 min", "20–39 min", "40–59 min", "60+ min"]
-  })
-}
-
-// The colors of the regions in the picture of this terrain, which has a depot in its first cell.
-fn region_colors(terrain: Str, options: Str) -> List<Text> {
-  page = answer_for(terrain, "depot 1 1 Mill Yard\naddress 4 1 Hill Farm", options: options).page()
-  paths = page.shapes.filter(shape => shape.kind is :path)
-  paths.map(path => path.attributes["fill"]).filter(fill => fill != "none")
-}
-
-test "with many bands asked for, the colors spread over those on the map" with scenarios {
-  with_tool(() => {
-    for (terrain, minutes) in [("1 20 20 20", "60"), ("1 20 5000 20", "5040")] {
-      expect region_colors(terrain, "-n 1000") == ["#fff3b8", "#fdbb63", "#ec7263", "#a04a86"]
-      expect run_command("grid marks -o map.svg -n 1000").stdout
-        == "Address    Depot      Minutes\nHill Farm  Mill Yard  {minutes.pad_start(7)}\n"
-    }
-
-    expect region_colors("1 20 20 20", "-n 11") == ["#fff3b8", "#fdbb63", "#ec7263", "#a04a86"]
-  })
-}
-
-test "with up to 10 bands asked for, a band's color doesn't depend on the map" with scenarios {
-  with_tool(() => {
-    expect region_colors("1 20 20 20", "-n 10") == ["#fff3b8", "#fee2a2", "#fed087", "#fdbb63"]
-    expect region_colors("1 40 20 60", "-n 10") == ["#fff3b8", "#fed087", "#fdbb63", "#ec7263"]
-  })
-}
-
-test "the largest time that a terrain allows is printed and drawn" with scenarios {
-  with_tool(() => {
-    listed = "depot 1 1 Yard\naddress 2 1 Far"
-    answer = answer_for("0 9223372036854775807", listed, options: "-w 1 -n 9223372036854775807")
-    expect answer.lines()[1..] == ["Far      Yard   9223372036854775807"]
-    expect answer.svg.contains(">9223372036854775806+ min<")
-  })
-}
-
-test "a refused run leaves the files alone" with scenarios {
-  with_tool(() => {
-    write_file("map.svg", "old")
-    for arguments in ["grid marks -w 0", "grid marks -n 0", "grid marks -w 1.5", "marks grid"] {
-      expect run_command("{arguments} -o map.svg").exit_code == 2
-    }
-
-    for input in ["grid", "./marks"] {
-      expect run_command("grid marks -o {input}")
-        == refusal("{input}: the picture would overwrite an input")
-    }
-
-    expect read_file("map.svg") == "old"
-      and read_file("grid") == grid
-      and read_file("marks") == marks
-  })
-}
-
-test "a picture that can't be saved is an error" with scenarios {
-  with_tool(() => {
-    expect run_command("grid marks -o nowhere/map.svg") == CommandResult {
-      exit_code: 3,
-      stderr: "isochrone: nowhere/map.svg: no such file or folder\n",
-    }
-  })
-}
-
-test "a crash or a failing disk leaves the old picture or the whole new one" with scenarios {
-  with_tool(() => {
-    write_file("map.svg", "old")
-    check_all_or_nothing("grid marks -o map.svg")
-  })
-}
-
-test "the table matches the model at every cell" (sample: Sample) with scenarios {
-  var listed = "", expected: List<Text> = ["Address Depot Minutes"]
-  for depot, cell in sample.depots() {
-    listed.add("depot {cell % sample.width + 1} {cell / sample.width + 1} D{depot}\n")
-  }
-
-  for cell, nearest in sample.nearest() {
-    listed.add("address {cell % sample.width + 1} {cell / sample.width + 1} A{cell}\n")
-    expected.push(match nearest {
-      some((minutes, depot)) => "A{cell} D{depot} {minutes}"
-      none => "A{cell} - unreachable"
-    })
-  }
-
-  with_tool(() => {
-    lines = answer_for(sample.terrain_text(), listed).lines()
-    expect lines.map(line => line.words().list().join(" ")) == expected
-  })
 }
 
 fn answer_to(job: Job) -> Answer {
@@ -1073,62 +860,6 @@ test "the limit on total cost is for all the closures files together" with scena
   })
 }
 
-test "other repeated options take the last value" with scenarios {
-  with_tool(() => {
-    expect shade_count("-w 1 -n 1 -w 5 -n 4") == 4 + 3
-    expect run_command("grid marks -o early.svg -o late.svg") == CommandResult { stdout: served }
-    expect read_file("early.svg") is none and read_file("late.svg") is not none
-  })
-}
-
-test "a tie goes to the first depot, but never by way of another's cell" with scenarios {
-  listed = """
-    depot 3 1 Mill Yard
-    depot 1 1 West
-    depot 1 1 Annex
-    depot 5 1 Quay
-    address 1 1 Office
-    address 2 1 Bakery
-    address 4 1 Chapel
-    address 5 1 Forge
-    address 6 1 Hill Farm
-    """
-
-  with_tool(() => {
-    expect answer_for("1 1 1 0 0 2\n", listed).lines() == [
-      "Address    Depot      Minutes",
-      "Office     West             0",
-      "Bakery     Mill Yard        1",
-      "Chapel     Mill Yard        0",
-      "Forge      Quay             0",
-      "Hill Farm  Quay             2",
-    ]
-  })
-}
-
-test "a comment may follow a byte-order mark, and a name may have a #" with scenarios {
-  lines = [
-    "\u{feff}# round",
-    "depot 1 1 Mill Yard",
-    "address 2 1 Lot #4",
-    "address 1 2 Bakery",
-    "address 2 2 Eyrie",
-    "address 3 1 Houseboat",
-    "address 3 2 Heron Island",
-  ]
-
-  with_tool(() => {
-    expect answer_for("\u{feff}7 2 ~ 1\r3 ^ 1 ~\r", lines.join("\r")).lines() == [
-      "Address       Depot          Minutes",
-      "Lot #4        Mill Yard            2",
-      "Bakery        Mill Yard            3",
-      "Eyrie         -          unreachable",
-      "Houseboat     -          unreachable",
-      "Heron Island  -          unreachable",
-    ]
-  })
-}
-
 test "a file that's given twice counts twice, and huge minutes off open land are fine"
     with scenarios {
   listed = "depot 1 1 Mill Yard\naddress 2 1 Bakery\naddress 3 1 Chapel\naddress 4 1 Forge\n"
@@ -1157,14 +888,5 @@ test "if a crawl's minutes are left out, a number that begins its name is taken 
   with_tool(() => {
     expect compared(marsh, mill_and_farm, "crawl 2 1 2 1 12 High Street\n")[1]
       == "Farm     Mill        13  Mill                    10  later"
-  })
-}
-
-test "comments and blank lines count toward a mistake's line number" with scenarios {
-  with_tool(() => {
-    write_files([("grid", marsh), ("marks", "# round\n\ndepot 1 1 Mill\naddress 3 2 Farm\n")])
-    expect run_command("grid marks -o map.svg")
-      == refusal("marks: line 4: the map only has columns 1 to 3 and rows 1 to 1")
-    expect read_file("map.svg") is none
   })
 }
