@@ -31,7 +31,7 @@ pub const served = """
   """
 
 pub const marsh = "1 9 1\n"
-const mill_and_farm = "depot 1 1 Mill\naddress 3 1 Farm\n"
+pub const mill_and_farm = "depot 1 1 Mill\naddress 3 1 Farm\n"
 
 pub fn with_tool(scene: fn()) {
   scenarios.run(main, autostart: false, files: [("grid", grid), ("marks", marks)], scene)
@@ -72,7 +72,7 @@ pub fn answer_for(
 }
 
 // The lines of the table that compares today with the usual, by either spelling of the option.
-fn compared(terrain: Str, listed: Str, today: Str) -> List<Text> {
+pub fn compared(terrain: Str, listed: Str, today: Str) -> List<Text> {
   answer = answer_for(terrain, listed, today, closures_option: each("-c", "--closures"))
   expect answer.printed.ends_with("same\n")
   answer.lines()
@@ -344,358 +344,6 @@ test "a rectangle's tooltip shows through a route, but not a marker" with scenar
   })
 }
 
-test "closed roads make addresses later, move them or lose them" with scenarios {
-  terrain = """
-    1 1 1 1 1 1 1
-    1 1 ~ 1 ^ ^ 9
-    1 1 2 1 ~ 1 1
-    ~ ~ ~ 1 ~ ~ ~
-    1 ~ 1 1 ~ ~ ~
-    """
-
-  listed = """
-    depot 1 1 Mill Yard
-    depot 7 3 Quarry Road
-    address 2 2 Bakery
-    address 4 1 Ferry Inn
-    address 7 1 High Tor
-    address 3 5 Sheepfold
-    address 3 1 Toll House
-    address 1 5 Heron Island
-    """
-
-  today = "close 3 1 3 1 Mill Bridge\nclose 5 4 3 4 Ford\n"
-  with_tool(() => {
-    expect compared(terrain, listed, today) == [
-      "Address       Depot            Minutes  Usual depot  Usual minutes  Change",
-      "Bakery        Mill Yard              2  Mill Yard                2  same",
-      "Ferry Inn     Mill Yard              8  Mill Yard                3  later",
-      "High Tor      Quarry Road           10  Mill Yard                6  moved",
-      "Sheepfold     -            unreachable  Mill Yard                8  lost",
-      "Toll House    -            unreachable  Mill Yard                2  lost",
-      "Heron Island  -            unreachable  -              unreachable  same",
-      "",
-      "2 lost, 1 moved, 1 later, 2 same",
-    ]
-  })
-}
-
-test "a name shuts every depot that has exactly that name" with scenarios {
-  terrain = "1 2 3 4 5 6 7\n"
-  listed = """
-    depot 1 1 West
-    depot 3 1 North Gate
-    depot 5 1 North Gate
-    depot 7 1 North Gate Annex
-    address 3 1 Gatehouse
-    address 4 1 Chapel
-    address 5 1 Forge
-    address 6 1 School
-    """
-
-  today = "# both yards\r\n\r\nshut\tNorth   Gate \r\nshut North Gate\r\n"
-  with_tool(() => {
-    expect compared(terrain, listed, today) == [
-      "Address    Depot             Minutes  Usual depot  Usual minutes  Change",
-      "Gatehouse  West                    5  North Gate               0  moved",
-      "Chapel     West                    9  North Gate               4  moved",
-      "Forge      North Gate Annex       11  North Gate               0  moved",
-      "School     North Gate Annex        6  North Gate               6  moved",
-      "",
-      "0 lost, 4 moved, 0 later, 0 same",
-    ]
-  })
-}
-
-test "delays add up, and closing beats slowing" with scenarios {
-  terrain = "1 1 1 1 1\n1 ~ 1 1 1\n"
-  listed = """
-    depot 1 1 Mill Yard
-    address 1 1 Office
-    address 3 1 Chapel
-    address 5 1 Hill Farm
-    address 2 2 Barge
-    address 4 2 Forge
-    """
-
-  today = """
-    close 4 2 4 2 Slip
-    slow 1 2 3 1 3 Snow
-    slow 4 1 3 2 10 Road works
-    slow 5 1 5 2 0 Fog
-    """
-
-  with_tool(() => {
-    expect compared(terrain, listed, today) == [
-      "Address    Depot          Minutes  Usual depot  Usual minutes  Change",
-      "Office     Mill Yard            0  Mill Yard                0  same",
-      "Chapel     Mill Yard           18  Mill Yard                2  later",
-      "Hill Farm  Mill Yard           30  Mill Yard                4  later",
-      "Barge      -          unreachable  -              unreachable  same",
-      "Forge      -          unreachable  Mill Yard                4  lost",
-      "",
-      "1 lost, 0 moved, 2 later, 2 same",
-    ]
-  })
-}
-
-test "each cell under a crawl takes at least the crawl's minutes" with scenarios {
-  terrain = "1 1 2 1 5 1\n"
-  listed = """
-    depot 1 1 Mill Yard
-    address 2 1 Bakery
-    address 3 1 Chapel
-    address 4 1 Forge
-    address 5 1 School
-    address 6 1 Hill Farm
-    """
-
-  today = "crawl 3 1 5 1 5 Road works\n"
-  with_tool(() => {
-    expect compared(terrain, listed, today) == [
-      "Address    Depot      Minutes  Usual depot  Usual minutes  Change",
-      "Bakery     Mill Yard        1  Mill Yard                1  same",
-      "Chapel     Mill Yard        6  Mill Yard                3  later",
-      "Forge      Mill Yard       11  Mill Yard                4  later",
-      "School     Mill Yard       16  Mill Yard                9  later",
-      "Hill Farm  Mill Yard       17  Mill Yard               10  later",
-      "",
-      "0 lost, 0 moved, 4 later, 1 same",
-    ]
-  })
-}
-
-test "a crawl can move an address to another depot" with scenarios {
-  terrain = """
-    1 1 1 1 1 1 1
-    2 2 2 2 ^ ^ 4
-    """
-
-  listed = """
-    depot 1 1 Mill Yard
-    depot 7 2 Quarry Road
-    address 3 1 Market Hall
-    address 4 1 Forge
-    address 5 1 Ferry Inn
-    address 2 2 Bakery
-    """
-
-  today = "# Saturday\r\ncrawl\t3 1  2 1 6 Street   market\r\n"
-  with_tool(() => {
-    expect compared(terrain, listed, today) == [
-      "Address      Depot        Minutes  Usual depot  Usual minutes  Change",
-      "Market Hall  Quarry Road       10  Mill Yard                2  moved",
-      "Forge        Quarry Road        4  Mill Yard                3  moved",
-      "Ferry Inn    Quarry Road        3  Quarry Road              3  same",
-      "Bakery       Mill Yard          4  Mill Yard                3  later",
-      "",
-      "0 lost, 2 moved, 1 later, 1 same",
-    ]
-  })
-}
-
-test "where crawls overlap, the slowest counts" with scenarios {
-  terrain = "1 1 2 1 2 1\n"
-  listed = """
-    depot 1 1 Mill Yard
-    address 2 1 Bakery
-    address 3 1 Chapel
-    address 4 1 Forge
-    address 5 1 School
-    address 6 1 Hill Farm
-    """
-
-  today = """
-    crawl 3 1 4 1 7 Convoy
-    crawl 2 1 5 1 4 Road works
-    crawl 2 1 5 1 4 Road works
-    """
-
-  with_tool(() => {
-    expect compared(terrain, listed, today) == [
-      "Address    Depot      Minutes  Usual depot  Usual minutes  Change",
-      "Bakery     Mill Yard        4  Mill Yard                1  later",
-      "Chapel     Mill Yard       11  Mill Yard                3  later",
-      "Forge      Mill Yard       18  Mill Yard                4  later",
-      "School     Mill Yard       22  Mill Yard                6  later",
-      "Hill Farm  Mill Yard       23  Mill Yard                7  later",
-      "",
-      "0 lost, 0 moved, 5 later, 0 same",
-    ]
-  })
-}
-
-test "delays go on top of a crawl" with scenarios {
-  terrain = "1 2 1 2 1\n"
-  listed = """
-    depot 1 1 Mill Yard
-    address 2 1 Bakery
-    address 3 1 Chapel
-    address 4 1 Forge
-    address 5 1 School
-    """
-
-  today = """
-    slow 3 1 5 1 3 Snow
-    crawl 2 1 4 1 5 Road works
-    slow 4 1 4 1 1 Ice
-    """
-
-  with_tool(() => {
-    expect compared(terrain, listed, today) == [
-      "Address  Depot      Minutes  Usual depot  Usual minutes  Change",
-      "Bakery   Mill Yard        5  Mill Yard                2  later",
-      "Chapel   Mill Yard       13  Mill Yard                3  later",
-      "Forge    Mill Yard       22  Mill Yard                5  later",
-      "School   Mill Yard       26  Mill Yard                6  later",
-      "",
-      "0 lost, 0 moved, 4 later, 0 same",
-    ]
-  })
-}
-
-test "closing beats a crawl, and water and cliffs stay as they are" with scenarios {
-  terrain = """
-    1 1 ~ 1
-    2 ^ ~ ~
-    1 2 1 1
-    """
-
-  listed = """
-    depot 1 1 Mill Yard
-    address 1 1 Gatehouse
-    address 2 1 Bakery
-    address 3 1 Houseboat
-    address 4 1 Heron Island
-    address 2 3 Chapel
-    address 4 3 Hill Farm
-    """
-
-  today = """
-    close 3 3 3 3 Ford
-    crawl 1 3 4 1 3 Fog
-    """
-
-  with_tool(() => {
-    expect compared(terrain, listed, today) == [
-      "Address       Depot          Minutes  Usual depot  Usual minutes  Change",
-      "Gatehouse     Mill Yard            0  Mill Yard                0  same",
-      "Bakery        Mill Yard            3  Mill Yard                1  later",
-      "Houseboat     -          unreachable  -              unreachable  same",
-      "Heron Island  -          unreachable  -              unreachable  same",
-      "Chapel        Mill Yard            9  Mill Yard                5  later",
-      "Hill Farm     -          unreachable  Mill Yard                7  lost",
-      "",
-      "1 lost, 0 moved, 2 later, 3 same",
-    ]
-  })
-}
-
-test "a crawl that's quicker than the land makes no address sooner" with scenarios {
-  listed = "depot 1 1 Mill Yard\naddress 2 1 Marsh End\naddress 3 1 Hill Farm\n"
-  with_tool(() => {
-    expect compared("1 9 1\n", listed, "crawl 2 1 3 1 5 Road works\n") == [
-      "Address    Depot      Minutes  Usual depot  Usual minutes  Change",
-      "Marsh End  Mill Yard        9  Mill Yard                9  same",
-      "Hill Farm  Mill Yard       14  Mill Yard               10  later",
-      "",
-      "0 lost, 0 moved, 1 later, 1 same",
-    ]
-  })
-}
-
-test "road works don't cancel the snow" with scenarios {
-  today = "slow 2 1 2 1 3 Snow\n" + each("", "crawl 2 1 2 1 5 Works\n")
-  with_tool(() => {
-    expect compared(marsh, mill_and_farm, today)[1]
-      == "Farm     Mill        13  Mill                    10  later"
-  })
-}
-
-test "delays go on top of the usual minutes or the crawl's, whichever are more" with scenarios {
-  listed = """
-    depot 1 1 Mill
-    address 2 1 Marsh End
-    address 3 1 Chapel
-    address 4 1 Forge
-    address 5 1 School
-    address 6 1 Farm
-    """
-
-  today = "slow 2 1 5 1 3 Snow\ncrawl 2 1 6 1 5 Works\n"
-  with_tool(() => {
-    expect compared("1 9 7 5 2 9\n", listed, today) == [
-      "Address    Depot  Minutes  Usual depot  Usual minutes  Change",
-      "Marsh End  Mill        12  Mill                     9  later",
-      "Chapel     Mill        22  Mill                    16  later",
-      "Forge      Mill        30  Mill                    21  later",
-      "School     Mill        38  Mill                    23  later",
-      "Farm       Mill        47  Mill                    32  later",
-      "",
-      "0 lost, 0 moved, 5 later, 0 same",
-    ]
-  })
-}
-
-test "with every depot shut, everything is unreachable" with scenarios {
-  terrain = "1 1 1 ~\n"
-  listed = """
-    depot 1 1 Mill Yard
-    address 1 1 Office
-    address 3 1 Hill Farm
-    address 4 1 Barge
-    """
-
-  today = "close 1 1 1 1 Flood\n"
-  with_tool(() => {
-    expect compared(terrain, listed, today) == [
-      "Address    Depot      Minutes  Usual depot  Usual minutes  Change",
-      "Office     -      unreachable  Mill Yard                0  lost",
-      "Hill Farm  -      unreachable  Mill Yard                2  lost",
-      "Barge      -      unreachable  -              unreachable  same",
-      "",
-      "2 lost, 0 moved, 0 later, 1 same",
-    ]
-  })
-}
-
-test "another depot is a move, even with the same name and minutes" with scenarios {
-  terrain = "1 2 1 2 1 4\n"
-  listed = """
-    depot 1 1 Yard
-    depot 5 1 Yard
-    depot 5 1 Annex
-    address 2 1 Bakery
-    address 3 1 Chapel
-    address 6 1 Forge
-    """
-
-  today = "slow 2 1 2 1 1 Market\n"
-  with_tool(() => {
-    expect compared(terrain, listed, today) == [
-      "Address  Depot  Minutes  Usual depot  Usual minutes  Change",
-      "Bakery   Yard         3  Yard                     2  later",
-      "Chapel   Yard         3  Yard                     3  moved",
-      "Forge    Yard         4  Yard                     4  same",
-      "",
-      "0 lost, 1 moved, 1 later, 1 same",
-    ]
-  })
-}
-
-test "an empty closures file changes nothing, and is still compared" with scenarios {
-  with_tool(() => {
-    expect run_command("grid marks -o usual.svg").exit_code == 0
-    expect compared(grid, marks, "").last() == "0 lost, 0 moved, 0 later, 5 same"
-    expect read_file("map.svg") == read_file("usual.svg")
-    expect compared(grid, "depot 1 1 West", "\u{feff}# None\rshut West\r") == [
-      "Address  Depot  Minutes  Usual depot  Usual minutes  Change",
-      "",
-      "0 lost, 0 moved, 0 later, 0 same",
-    ]
-  })
-}
-
 const expected_closure = "expected close COLUMN ROW COLUMN ROW NAME, slow COLUMN ROW COLUMN ROW MINUTES NAME, crawl COLUMN ROW COLUMN ROW MINUTES NAME or shut NAME"
 
 test "bad closures are refused with their file, and leave the files alone" with scenarios {
@@ -733,48 +381,6 @@ test "bad closures are refused with their file, and leave the files alone" with 
     expect run_command("grid marks -o {each("today", "./today")} -c today")
       == refusal("today: the picture would overwrite an input")
     expect read_file("map.svg") is none and read_file("today") == "close 2 1 2 1 Bridge\n"
-  })
-}
-
-fn served_by(job: Job, nearest: (Int, Int)?) -> Text {
-  (minutes, depot) = nearest else return "- unreachable"
-  "{job.depot_name(depot)} {minutes}"
-}
-
-test "the comparison matches the model at every cell" (job: Job) with scenarios {
-  usual = job.sample.nearest()
-  var expected: List<Text> = ["Address Depot Minutes Usual depot Usual minutes Change"]
-  for cell, today in job.nearest() {
-    change = match (usual[cell], today) {
-      (some(_), none) => "lost"
-      (some((_, before)), some((_, now))) if now != before => "moved"
-      (some((before, _)), some((now, _))) if now > before => "later"
-      else => "same"
-    }
-
-    expected.push("A{cell} {served_by(job, today)} {served_by(job, usual[cell])} {change}")
-  }
-
-  counts = ["lost", "moved", "later", "same"].map(
-    change => "{expected.count(row => row.ends_with(change))} {change}"
-  )
-  with_tool(() => {
-    lines = compared(job.terrain_text(), job.places_everywhere(), job.closures_text())
-    expect lines.map(line => line.words().list().join(" ")) == expected + ["", counts.join(", ")]
-    expect not lines.any(line => line.ends_with(" "))
-  })
-}
-
-test "the usual columns are the plain table's, and today is never sooner" (job: Job)
-    with scenarios {
-  with_tool(() => {
-    lines = compared(job.terrain_text(), job.places_everywhere(), job.closures_text())
-    plain = run_command("grid marks -o map.svg").stdout.lines()
-    for at in 1..=job.sample.cell_count() {
-      [name, _, today, depot, usual, _] = lines[at].words().list() else panic("not six columns")
-      expect plain[at].words().list() == [name, depot, usual]
-      if today.to_int() is some(now) { expect usual.to_int() is some(before) and before <= now }
-    }
   })
 }
 
