@@ -16,11 +16,6 @@ pub spec fn total_at(layers: [Layer], column: Int, row: Int) -> Int {
   layers.sum(layer => if layer.area.covers(column, row) { Int(layer.amount) } else { 0 })
 }
 
-// An amount as a number that can be compared, in which none is below 0.
-pub spec fn level(amount: u64?) -> Int {
-  if amount is some(number) { Int(number) } else { -1 }
-}
-
 // Whether `peak` is the largest of `base` and the layers over a cell.
 pub spec fn is_peak(peak: Int, base: Int, layers: [Layer], column: Int, row: Int) -> Bool {
   base <= peak
@@ -102,39 +97,33 @@ pub fn totals(terrain: Terrain, layers: [Layer]) -> List<i128> {
   sums
 }
 
-// The largest amount that's laid on each cell, or none where no layer is. The rows are halved until
+// The largest amount that's laid on each cell, or 0 where no layer is. The rows are halved until
 // a layer spans a part of them, and then the columns, so a large layer is only met in a few parts.
-pub fn peaks(terrain: Terrain, layers: [Layer]) -> List<u64?> {
+pub fn peaks(terrain: Terrain, layers: [Layer]) -> List<u64> {
   claim result.size == terrain.cells.size
   claim every cell in 0..result.size {
-    is_peak(level(result[cell]), -1, layers, cell % terrain.width, cell / terrain.width)
+    is_peak(result[cell], 0, layers, cell % terrain.width, cell / terrain.width)
   }
 
-  var found = List<u64?>()
+  var found = List<u64>()
   found.reserve(terrain.cells.size)
-  add_rows(edit found, 0, terrain.height - 1, layers, List.filled(terrain.width, none))
+  add_rows(edit found, 0, terrain.height - 1, layers, List.filled(terrain.width, 0))
   found
 }
 
 // Adds the peaks of the rows from `top` to `bottom`. `base` has those of the layers that span more.
-fn add_rows(edit found: List<u64?>, top: Size, bottom: Size, layers: [Layer], base: [u64?]) {
+fn add_rows(edit found: List<u64>, top: Size, bottom: Size, layers: [Layer], base: [u64]) {
   proved require top <= bottom and base.size >= 1 and found.size == top * base.size
 
   claim found.size == (bottom + 1) * base.size
   claim every cell in 0..(old found).size { found[cell] == (old found)[cell] }
   claim every cell in (old found).size..found.size {
-    is_peak(
-      level(found[cell]),
-      level(base[cell % base.size]),
-      layers,
-      cell % base.size,
-      cell / base.size,
-    )
+    is_peak(found[cell], base[cell % base.size], layers, cell % base.size, cell / base.size)
   }
 
   var line = copy base
   spanning = layers.filter(layer => layer.area.top <= top and bottom <= layer.area.bottom)
-  raise_columns(edit line, 0, base.size - 1, spanning, none)
+  raise_columns(edit line, 0, base.size - 1, spanning, 0)
 
   partial = layers.filter(layer => has_end_within(layer.area.top, layer.area.bottom, top, bottom))
   if partial.is_empty() {
@@ -153,17 +142,12 @@ fn add_rows(edit found: List<u64?>, top: Size, bottom: Size, layers: [Layer], ba
 }
 
 // Raises the columns from `left` to `right` to the layers over them, and to at least `base`.
-fn raise_columns(edit line: [u64?], left: Size, right: Size, layers: [Layer], base: u64?) {
+fn raise_columns(edit line: [u64], left: Size, right: Size, layers: [Layer], base: u64) {
   proved require left <= right < line.size
 
   claim every column in 0..line.size {
     if left <= column <= right {
-      is_column_peak(
-        level(line[column]),
-        max(level((old line)[column]), level(base)),
-        layers,
-        column,
-      )
+      is_column_peak(line[column], max((old line)[column], base), layers, column)
     } else {
       line[column] == (old line)[column]
     }
@@ -171,22 +155,22 @@ fn raise_columns(edit line: [u64?], left: Size, right: Size, layers: [Layer], ba
 
   var peak = base
   for at, layer in layers {
-    invariant level(base) <= level(peak)
+    invariant base <= peak
     invariant every done in layers[..at] {
-      if done.area.left <= left and right <= done.area.right { done.amount <= level(peak) }
+      if done.area.left <= left and right <= done.area.right { done.amount <= peak }
     }
 
     invariant peak == base or any done in layers {
-      done.area.left <= left and right <= done.area.right and done.amount == level(peak)
+      done.area.left <= left and right <= done.area.right and done.amount == peak
     }
 
-    if layer.area.left <= left and right <= layer.area.right { peak = raised(peak, layer.amount) }
+    if layer.area.left <= left and right <= layer.area.right { peak = max(peak, layer.amount) }
   }
 
   partial = layers.filter(layer => has_end_within(layer.area.left, layer.area.right, left, right))
   if partial.is_empty() {
-    amount = peak else return
-    for column in left..=right { line[column] = raised(line[column], amount) }
+    if peak == 0 { return }
+    for column in left..=right { line[column] = max(line[column], peak) }
     return
   }
 
@@ -198,8 +182,4 @@ fn raise_columns(edit line: [u64?], left: Size, right: Size, layers: [Layer], ba
 // Whether `first` to `last` takes in some of `low` to `high`, but not all.
 fn has_end_within(first: Size, last: Size, low: Size, high: Size) -> Bool {
   low < first <= high or low <= last < high
-}
-
-fn raised(peak: u64?, amount: u64) -> u64 {
-  if peak is some(other) { max(other, amount) } else { amount }
 }

@@ -37,7 +37,7 @@ test "each cell gets the sum of the layers over it" (sample: Sample, picks: List
   expect totals(terrain, layers) == expected
 }
 
-test "the largest layer counts where they overlap, and one of 0 is still a layer" {
+test "the largest layer counts where they overlap, and one of 0 is the same as none" {
   terrain = terrains.parse("1 1 1\n1 ~ 1\n1 1 1")
   layers = [
     Layer { area: between(terrain, 1, 5), amount: 3 },
@@ -45,7 +45,7 @@ test "the largest layer counts where they overlap, and one of 0 is still a layer
     Layer { area: between(terrain, 5, 8), amount: 0 },
   ]
 
-  expect peaks(terrain, layers) == [none, 3, 3, 10, 10, 3, 10, 10, 0]
+  expect peaks(terrain, layers) == [0, 3, 3, 10, 10, 3, 10, 10, 0]
 }
 
 type Side = Int where 1 <= it <= 20
@@ -62,7 +62,7 @@ test "each cell gets the largest of the layers over it" (
     amount,
   })
 
-  var expected: List<u64?> = List.filled(count, none)
+  var expected = List.filled(count, u64(0))
   for layer in layers.sorted_by(layer => layer.amount) {
     for row in layer.area.top..=layer.area.bottom {
       for column in layer.area.left..=layer.area.right {

@@ -48,12 +48,12 @@ pub fn plan(usual: Terrain, depots: [Place], closures: Closures) -> Plan? {
 fn changed_terrain(usual: Terrain, zones: [Zone]) -> Terrain? {
   claim if result is some(today) { is_changed_by(zones, usual, today) }
 
-  closings = areas.totals(usual, zones.map(closing_layer))
-  delays = areas.totals(usual, zones.map(delay_layer))
+  closings = areas.totals(usual, zones.filter_map(closing_layer))
+  delays = areas.totals(usual, zones.filter_map(delay_layer))
 
   // A day without crawls doesn't pay for another number on every cell.
   crawls = zones.filter_map(crawl_layer)
-  paces = if crawls.is_empty() { none } else { some(areas.peaks(usual, crawls)) }
+  paces = if crawls.is_empty() { List<u64>() } else { areas.peaks(usual, crawls) }
 
   var cells = copy usual.cells
   for cell, ground in usual.cells {
@@ -65,9 +65,9 @@ fn changed_terrain(usual: Terrain, zones: [Zone]) -> Terrain? {
     cells[cell] = if closings[cell] > 0 {
       :closed
     } else {
-      pace = if paces is some(found) { found[cell] } else { none }
-      proof peak_is_pace(zones, crawls, usual, cell, areas.level(pace))
-      prove delays[cell] == delay_at(zones, usual, cell)
+      pace = if crawls.is_empty() { 0 } else { paces[cell] }
+      proof peak_is_pace(zones, crawls, usual, cell, pace)
+      proof total_is_delay(zones, usual, cell)
       :land(try Minutes.of(minutes_today(cost, pace, delays[cell])))
     }
   }
@@ -75,17 +75,20 @@ fn changed_terrain(usual: Terrain, zones: [Zone]) -> Terrain? {
   usual.with_cells(cells)
 }
 
-// A crawl's pace takes the place of the usual minutes if it's slower, and the delay goes on top.
-fn minutes_today(usual: Minutes, pace: u64?, delay: i128) -> i128 {
-  max(i128(usual), i128(pace else 0)) + delay
+// A crawl's pace takes the place of the usual minutes if it's slower, and the delay goes on top. So
+// a pace of 0 stands for no crawl.
+fn minutes_today(usual: Minutes, pace: u64, delay: i128) -> i128 {
+  max(i128(usual), i128(pace)) + delay
 }
 
-fn closing_layer(zone: Zone) -> Layer {
-  Layer { area: zone.area, amount: if zone.effect is :close { 1 } else { 0 } }
+fn closing_layer(zone: Zone) -> Layer? {
+  if zone.effect is not :close { return none }
+  Layer { area: zone.area, amount: 1 }
 }
 
-fn delay_layer(zone: Zone) -> Layer {
-  Layer { area: zone.area, amount: if zone.effect is :slow(minutes, _) { minutes } else { 0 } }
+fn delay_layer(zone: Zone) -> Layer? {
+  :slow(minutes, _) = zone.effect else return none
+  Layer { area: zone.area, amount: minutes }
 }
 
 fn crawl_layer(zone: Zone) -> Layer? {
@@ -111,13 +114,13 @@ spec fn delay_at(zones: [Zone], map: Terrain, cell: Int) -> Int {
   )
 }
 
-// The minutes of the slowest crawl over the cell, or -1 if there's none.
+// The minutes of the slowest crawl over the cell, or 0 if there's none.
 spec fn pace_at(zones: [Zone], map: Terrain, cell: Int) -> Int {
-  claim result >= -1
+  claim result >= 0
   claim every zone in zones { pace_of(zone, map, cell) <= result }
-  claim result == -1 or any zone in zones { pace_of(zone, map, cell) == result }
+  claim result == 0 or any zone in zones { pace_of(zone, map, cell) == result }
 
-  last = zones.last() else return -1
+  last = zones.last() else return 0
   max(pace_at(zones[..zones.size - 1], map, cell), pace_of(last, map, cell))
 }
 
@@ -125,7 +128,7 @@ spec fn pace_of(zone: Zone, map: Terrain, cell: Int) -> Int {
   if zone.effect is :crawl(minutes, _) and zone.area.covers(cell % map.width, cell / map.width) {
     Int(minutes)
   } else {
-    -1
+    0
   }
 }
 

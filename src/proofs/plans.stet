@@ -85,13 +85,20 @@ pub proof fn crawl_stays_in_its_area(
 }
 
 proof fn closing_is_closed(zones: [Zone], map: Terrain, cell: Size) {
-  claim (areas.total_at(zones.map(closing_layer), cell % map.width, cell / map.width) > 0)
+  claim (areas.total_at(zones.filter_map(closing_layer), cell % map.width, cell / map.width) > 0)
     == is_closed(zones, map, cell)
+}
+
+proof fn total_is_delay(zones: [Zone], map: Terrain, cell: Size) {
+  claim areas.total_at(zones.filter_map(delay_layer), cell % map.width, cell / map.width)
+    == delay_at(zones, map, cell)
+
+  if zones.size > 0 { total_is_delay(zones[..zones.size - 1], map, cell) }
 }
 
 proof fn peak_is_pace(zones: [Zone], crawls: [Layer], map: Terrain, cell: Size, peak: Int) {
   require crawls == zones.filter_map(crawl_layer)
-  require areas.is_peak(peak, -1, crawls, cell % map.width, cell / map.width)
+  require areas.is_peak(peak, 0, crawls, cell % map.width, cell / map.width)
 
   claim peak == pace_at(zones, map, cell)
 }
