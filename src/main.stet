@@ -4,11 +4,11 @@ import system
 import ./bands { Bands, Positive }
 import ./closures as closure_lists { Closures }
 import ./picture
-import ./places as place_lists { Place }
-import ./plans
+import ./places as place_lists { Place, Places }
+import ./plans { Plan }
 import ./report
 import ./terrain as terrains { Terrain }
-import ./travel
+import ./travel { Arrival }
 
 // Draws a map of travel times from the nearest depot, and prints which depot serves each address.
 data Options {
@@ -37,6 +37,16 @@ type Failure = bad_input(Text) | lost_output(Text)
 fn read_input(path: Path) -> Text {
   text = io.read_text(path) catch e { fail Failure.bad_input(e.unquoted()) }
   text.trim_prefix("\u{feff}").replace("\r\n", "\n").replace("\r", "\n")
+}
+
+fn read_terrain(file: cli.File) -> Terrain {
+  text = read_input(file.path())
+  terrains.parse(text) catch e { fail Failure.bad_input("{file}: {e.message()}") }
+}
+
+fn read_places(file: cli.File, terrain: Terrain) -> Places {
+  text = read_input(file.path())
+  place_lists.parse(text, terrain) catch e { fail Failure.bad_input("{file}: {e.message()}") }
 }
 
 fn read_closures(files: [cli.File], terrain: Terrain, depots: [Place]) -> Closures {
@@ -96,88 +106,32 @@ fn print_table(text: Str) {
 }
 
 fn run(options: Options) {
-  // The table and the picture both show all the places that were read, with the times from their
-  // depots.
-  claim before report.address_table(listed, times) {
-    any place_lists.parse(_, ground) returned parsed {
-      listed == parsed and any travel.arrivals(searched, starts) returned found {
-        searched == ground
-          and starts == listed.depots.map(depot => depot.cell)
-          and identical(times, found)
-      }
-    }
-  }
-
-  claim before picture.svg(drawn, marked, times, _, _) {
-    if options.closures.is_empty() {
-      any place_lists.parse(_, ground) returned parsed {
-        drawn == ground
-          and marked == parsed
-          and any travel.arrivals(searched, starts) returned found {
-            searched == ground
-              and starts == marked.depots.map(depot => depot.cell)
-              and identical(times, found)
-          }
-      }
-    }
-  }
-
   // Today is only ever planned from all the closures files that were given.
-  claim before plans.plan(_, _, closures) {
-    any read_closures(files, _, _) returned read {
-      identical(files, options.closures) and identical(closures, read)
-    }
+  claim before plans.plan(_, _, closures) { were_read_from(options.closures, closures) }
+
+  // The tables and the picture show all the places that were read, with the right times.
+  claim before report.address_table(listed, times) {
+    any place_lists.parse(_, ground) returned _ { are_usual_times(ground, listed, times) }
   }
 
-  // With closures, the usual times are the same as without, and today's are planned from the same
-  // terrain and depots.
   claim before report.comparison(listed, times, today) {
-    any place_lists.parse(_, ground) returned parsed {
-      listed == parsed
-        and (any travel.arrivals(searched, starts) returned found {
-          searched == ground
-            and starts == listed.depots.map(depot => depot.cell)
-            and identical(times, found)
-        })
-        and any plans.plan(changed, depots, _) returned planned {
-          changed == ground
-            and depots == parsed.depots
-            and planned is some(same)
-            and identical(same, today)
-        }
+    any plans.plan(ground, _, closures) returned _ {
+      are_usual_times(ground, listed, times) and is_todays_plan(ground, listed, closures, today)
     }
   }
 
-  claim before picture.svg(drawn, marked, times, _, shown) {
-    if not options.closures.is_empty() {
-      any place_lists.parse(_, ground) returned parsed {
-        marked == parsed and any plans.plan(changed, depots, closures) returned planned {
-          changed == ground
-            and depots == parsed.depots
-            and identical(closures, shown)
-            and planned is some(today)
-            and drawn == today.terrain
-            and identical(times, today.arrivals)
-        }
+  claim before picture.svg(drawn, marked, times, bands, closures) {
+    bands.width == options.band_width
+      and bands.count == options.bands
+      and if options.closures.is_empty() {
+        are_usual_times(drawn, marked, times)
+      } else {
+        are_todays_times(drawn, marked, closures, times)
       }
-    }
   }
 
-  // The picture has the bands that the options ask for.
-  claim before picture.svg(_, _, _, shown, _) {
-    shown.width == options.band_width and shown.count == options.bands
-  }
-
-  terrain_text = read_input(options.terrain.path())
-  terrain = terrains.parse(terrain_text) catch e {
-    fail Failure.bad_input("{options.terrain}: {e.message()}")
-  }
-
-  places_text = read_input(options.places.path())
-  places = place_lists.parse(places_text, terrain) catch e {
-    fail Failure.bad_input("{options.places}: {e.message()}")
-  }
-
+  terrain = read_terrain(options.terrain)
+  places = read_places(options.places, terrain)
   usual = travel.arrivals(terrain, places.depots.map(depot => depot.cell))
   bands = Bands { width: options.band_width, count: options.bands }
   if options.closures.is_empty() {
@@ -208,4 +162,50 @@ fn main() -> u8 {
   }
 
   0
+}
+
+// These places were read for this terrain.
+spec fn were_parsed(terrain: Terrain, places: Places) -> Bool {
+  any place_lists.parse(_, ground) returned parsed { ground == terrain and parsed == places }
+}
+
+// These times were found from the depots that were read, with no closures.
+spec fn are_usual_times(terrain: Terrain, places: Places, times: [Arrival?]) -> Bool {
+  were_parsed(terrain, places) and any travel.arrivals(searched, starts) returned found {
+    searched == terrain
+      and starts == places.depots.map(depot => depot.cell)
+      and identical(times, found)
+  }
+}
+
+// This plan was made from the usual terrain, the depots that were read and these closures.
+spec fn is_todays_plan(usual: Terrain, places: Places, closures: Closures, today: Plan) -> Bool {
+  were_parsed(usual, places) and any plans.plan(changed, depots, given) returned planned {
+    changed == usual
+      and depots == places.depots
+      and identical(given, closures)
+      and planned is some(same)
+      and identical(same, today)
+  }
+}
+
+// This terrain and these times are those of such a plan.
+spec fn are_todays_times(
+  terrain: Terrain,
+  places: Places,
+  closures: Closures,
+  times: [Arrival?],
+) -> Bool {
+  any plans.plan(usual, _, _) returned planned {
+    planned is some(today)
+      and is_todays_plan(usual, places, closures, today)
+      and terrain == today.terrain
+      and identical(times, today.arrivals)
+  }
+}
+
+spec fn were_read_from(files: [cli.File], closures: Closures) -> Bool {
+  any read_closures(given, _, _) returned read {
+    identical(given, files) and identical(closures, read)
+  }
 }
