@@ -82,19 +82,21 @@ fn read_closures(files: [cli.File], terrain: Terrain, depots: [Place]) -> Closur
   closure_lists.joined(parts)
 }
 
-fn would_overwrite(options: Options, input: Path) -> Bool {
-  io.is_same_file(options.out.path(), input) catch e { fail Failure.lost_output(e.unquoted()) }
+// Each input, and the name to report if the picture would overwrite it. There may be many closures
+// files, so the message says which one is at stake. For the other two, it names the output.
+fn inputs_and_names(options: Options) -> List<(cli.File, cli.File)> {
+  [(options.terrain, options.out), (options.places, options.out)]
+    + options.closures.map(file => (file, file))
 }
 
 fn save_picture(options: Options, svg: Str) {
-  if would_overwrite(options, options.terrain.path())
-      or would_overwrite(options, options.places.path()) {
-    fail Failure.bad_input("{options.out}: the picture would overwrite an input")
-  }
+  for (input, name) in inputs_and_names(options) {
+    is_output = io.is_same_file(options.out.path(), input.path()) catch e {
+      fail Failure.lost_output(e.unquoted())
+    }
 
-  for file in options.closures {
-    if would_overwrite(options, file.path()) {
-      fail Failure.bad_input("{file}: the picture would overwrite an input")
+    if is_output {
+      fail Failure.bad_input("{name}: the picture would overwrite an input")
     }
   }
 
