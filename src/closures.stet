@@ -1,5 +1,6 @@
 // The closed roads, slow going and shut depots of one day, and the files that they're read from.
 import ./areas { Area }
+import ./entries { Entries, Entry }
 import ./places { Place }
 import ./terrain { Terrain }
 
@@ -30,17 +31,14 @@ pub fn joined(parts: [Closures]) -> Closures {
   whole
 }
 
-pub type ClosuresError =
-  | bad_line(line: Int)
-  | off_the_map(line: Int, columns: Int, rows: Int)
-  | unknown_depot(line: Int)
+pub type ClosuresError = bad_line(line: Int) | unknown_depot(line: Int)
 
-pub fn ClosuresError.message(self) -> Text {
-  match self {
-    :bad_line(line) => "line {line}: expected close COLUMN ROW COLUMN ROW NAME, slow COLUMN ROW COLUMN ROW MINUTES NAME, crawl COLUMN ROW COLUMN ROW MINUTES NAME or shut NAME"
-    :off_the_map(line, columns, rows) =>
-      "line {line}: the map only has columns 1 to {columns} and rows 1 to {rows}"
-    :unknown_depot(line) => "line {line}: no depot has this name"
+pub ClosuresError is Shown {
+  fn text(self) -> Text {
+    match self {
+      :bad_line(line) => "line {line}: expected close COLUMN ROW COLUMN ROW NAME, slow COLUMN ROW COLUMN ROW MINUTES NAME, crawl COLUMN ROW COLUMN ROW MINUTES NAME or shut NAME"
+      :unknown_depot(line) => "line {line}: no depot has this name"
+    }
   }
 }
 
@@ -49,50 +47,40 @@ pub fn ClosuresError.message(self) -> Text {
 pub fn parse(text: Str, terrain: Terrain, depots: [Place]) -> Closures {
   depot_names = Set.of(depots.map(depot => depot.name))
   var closures = Closures {}
-  for index, entry in text.lines() {
-    if entry.is_blank() or entry.trim().starts_with("#") { continue }
-    line = index + 1
-    words = entry.words().list()
-    match words {
+  for entry in Entries.new(text) {
+    match entry.words {
       ["close", _, _, _, _, _, ..] => {
-        area = parse_area(words[1..5], line, terrain)
-        closures.zones.push(Zone { name: words[5..].join(" "), area, effect: :close })
+        area = parse_area(entry, terrain)
+        closures.zones.push(Zone { name: entry.name(5), area, effect: :close })
       }
       ["slow" | "crawl", _, _, _, _, _, _, ..] => {
-        (minutes, digits) = parse_minutes(words[5], line)
-        effect: Effect = if words[0] == "slow" {
+        (minutes, digits) = parse_minutes(entry.words[5], entry.line)
+        effect: Effect = if entry.words[0] == "slow" {
           :slow(minutes, digits)
         } else {
           :crawl(minutes, digits)
         }
 
-        area = parse_area(words[1..5], line, terrain)
-        closures.zones.push(Zone { name: words[6..].join(" "), area, effect })
+        area = parse_area(entry, terrain)
+        closures.zones.push(Zone { name: entry.name(6), area, effect })
       }
       ["shut", _, ..] => {
-        name = words[1..].join(" ")
-        if not depot_names.has(name) { fail ClosuresError.unknown_depot(line) }
+        name = entry.name(1)
+        if not depot_names.has(name) { fail ClosuresError.unknown_depot(entry.line) }
         closures.shut_names.add(name)
       }
-      else => fail ClosuresError.bad_line(line)
+      else => fail ClosuresError.bad_line(entry.line)
     }
   }
 
   closures
 }
 
-// Takes the column and row of one corner, and then of the opposite one.
-fn parse_area(words: [Str], line: Int, terrain: Terrain) -> Area {
-  first = parse_corner(words[0], words[1], line, terrain)
-  second = parse_corner(words[2], words[3], line, terrain)
+// After the entry's kind come the column and row of one corner, and then of the opposite one.
+fn parse_area(entry: Entry, terrain: Terrain) -> Area {
+  first = entry.cell(1, terrain) else fail ClosuresError.bad_line(entry.line)
+  second = entry.cell(3, terrain) else fail ClosuresError.bad_line(entry.line)
   areas.between(terrain, first, second)
-}
-
-fn parse_corner(column_word: Str, row_word: Str, line: Int, terrain: Terrain) -> Size {
-  column = column_word.to_int() else fail ClosuresError.bad_line(line)
-  row = row_word.to_int() else fail ClosuresError.bad_line(line)
-  terrain.numbered_cell(column, row)
-    else fail ClosuresError.off_the_map(line, terrain.width, terrain.height)
 }
 
 // Returns the minutes, and their digits without leading zeros.

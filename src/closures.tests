@@ -1,3 +1,4 @@
+import ./entries { OffTheMap }
 import ./terrain as terrains
 
 fn read(text: Str) -> Closures {
@@ -77,14 +78,18 @@ test "any other line is refused" {
 test "both corners have to be on the map" {
   corner = each("0 1", "1 0", "4 1", "1 3", "-9223372036854775808 1", "1 9223372036854775807")
   corners = each("{corner} 1 1", "1 1 {corner}")
-  expect read("{each("close", "slow", "crawl")} {corners} 3 Ford") fails :off_the_map(1, 3, 2)
+  expect read("{each("close", "slow", "crawl")} {corners} 3 Ford") fails OffTheMap {
+    line: 1,
+    columns: 3,
+    rows: 2,
+  }
 }
 
 expect read("shut {each("North", "north gate", "North Gate Annex")}") fails :unknown_depot(1)
 
 // Of two mistakes, the earlier is named.
 expect read("shut Yard\nshut Farm\nclose 1 1 9 9 Flood") fails :unknown_depot(2)
-expect read("close 1 1 9 9 Flood\nshut Farm\nopen") fails :off_the_map(1, 3, 2)
+expect read("close 1 1 9 9 Flood\nshut Farm\nopen") fails OffTheMap { line: 1, columns: 3, rows: 2 }
 
 test "any text gives rectangles on the map or is refused" (column: Int, row: Int, rest: Text) {
   closures = read("{each("close", "slow", "crawl")} 2 2 {column} {row} {rest}") catch _ { return }

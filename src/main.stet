@@ -41,12 +41,12 @@ fn read_input(path: Path) -> Text {
 
 fn read_terrain(file: cli.File) -> Terrain {
   text = read_input(file.path())
-  terrains.parse(text) catch e { fail Failure.bad_input("{file}: {e.message()}") }
+  terrains.parse(text) catch e { fail Failure.bad_input("{file}: {e}") }
 }
 
 fn read_places(file: cli.File, terrain: Terrain) -> Places {
   text = read_input(file.path())
-  place_lists.parse(text, terrain) catch e { fail Failure.bad_input("{file}: {e.message()}") }
+  place_lists.parse(text, terrain) catch e { fail Failure.bad_input("{file}: {e}") }
 }
 
 fn read_closures(files: [cli.File], terrain: Terrain, depots: [Place]) -> Closures {
@@ -73,7 +73,7 @@ fn read_closures(files: [cli.File], terrain: Terrain, depots: [Place]) -> Closur
 
     text = read_input(file.path())
     part = closure_lists.parse(text, terrain, depots) catch e {
-      fail Failure.bad_input("{file}: {e.message()}")
+      fail Failure.bad_input("{file}: {e}")
     }
 
     parts.push(part)

@@ -1,3 +1,4 @@
+import ./entries { OffTheMap }
 import ./terrain as terrains
 
 fn read(text: Str) -> Places { parse(text, terrains.parse("1 1 ~\n^ 1 1")) }
@@ -23,7 +24,11 @@ expect read("\ndepot {each("3 1", "1 2")} A") fails :impassable_depot(2)
 
 test "a place has to be on the map" {
   position = each("0 1", "1 0", "4 1", "1 3", "-9223372036854775808 1", "1 9223372036854775807")
-  expect read("{each("depot", "address")} {position} A") fails :off_the_map(1, 3, 2)
+  expect read("{each("depot", "address")} {position} A") fails OffTheMap {
+    line: 1,
+    columns: 3,
+    rows: 2,
+  }
 }
 
 test "any text gives places on the map or is refused" (column: Int, row: Int, rest: Text) {

@@ -25,15 +25,17 @@ pub type TerrainError =
   | uneven_row(line: Int, found: Int, expected: Int)
   | too_costly(line: Int)
 
-pub fn TerrainError.message(self) -> Text {
-  match self {
-    :empty => "the terrain has no cells"
-    :bad_cell(line, column) =>
-      "line {line}, cell {column}: expected whole minutes, ~ for water or ^ for a cliff"
-    :empty_cell(line, column) => "line {line}, cell {column}: this cell is empty"
-    :uneven_row(line, found, expected) =>
-      "line {line}: this row has {found.with_noun("cell", "cells")}, but the first has {expected}"
-    :too_costly(line) => "line {line}: the costs add up to more than {Int.max_value()} minutes"
+pub TerrainError is Shown {
+  fn text(self) -> Text {
+    match self {
+      :empty => "the terrain has no cells"
+      :bad_cell(line, column) =>
+        "line {line}, cell {column}: expected whole minutes, ~ for water or ^ for a cliff"
+      :empty_cell(line, column) => "line {line}, cell {column}: this cell is empty"
+      :uneven_row(line, found, expected) =>
+        "line {line}: this row has {found.with_noun("cell", "cells")}, but the first has {expected}"
+      :too_costly(line) => "line {line}: the costs add up to more than {Int.max_value()} minutes"
+    }
   }
 }
 

@@ -119,7 +119,7 @@ test "a spreadsheet's first hole is named, unless a row above it is uneven" {
     sheet = Sheet(pattern)
     hole = sheet.first_hole() else continue
     _ = parse(sheet.text("")) catch e {
-      expect e.message() == "line {hole / 3 + 1}, cell {hole % 3 + 1}: this cell is empty"
+      expect e.text() == "line {hole / 3 + 1}, cell {hole % 3 + 1}: this cell is empty"
         or (e is :uneven_row(line, _, _) and line <= hole / 3)
       continue
     }
