@@ -1,11 +1,15 @@
 # isochrone
 
-Shows how far couriers can get from their depots. Given a grid of terrain costs, it finds the travel time from the nearest depot to every cell, saves an SVG map that's shaded in bands with contour lines between them, and prints which depot serves each address.
+This command shows a dispatcher how far couriers can get from their depots. You give it a grid of terrain costs, and a list of depots and addresses. It finds the travel time from the nearest depot to every cell, saves an SVG map that's shaded in bands with contour lines between them, and prints which depot serves each address. It can also compare a day of closed roads with the usual.
 
 ## Running it
 
+From the project's top folder, build it and run it on the example valley:
+
     stet build
     tmp/main examples/valley.terrain examples/valley.places -o tmp/valley.svg
+
+It prints this table:
 
 ```
 Address        Depot            Minutes
@@ -116,50 +120,58 @@ A file is refused, with its name and the line's number, for any other line, a co
 - Chromium draws the routes as solid lines once they cover about a million cells.
 - A map of 3,000 by 3,000 cells takes about 3 seconds and 450 MB, and nearly twice that with closures. If it's speckled with water or has hundreds of bands, it can take 1 GB, and make a picture of 300 MB that a browser needs minutes to open. With thousands of bands, it took 12 seconds and 2.3 GB.
 
-## What's proved
+## What's proved, and what's only tested
 
-For every terrain and places file that's accepted, the search for travel times ends without a crash or an overflow, and:
-- Depots have time zero.
-- Any other reached cell's time is that of the cell before it on its route, plus the cost of the step. So times never decrease along a route.
+What's proved holds for every input that's accepted. The proofs start from the terrain, places and closures as they were read, and don't reach what's printed or saved. Those two ends are tested, on examples and by comparing the whole command with a slow model on generated maps.
+
+### The times can be driven, and none could be quicker
+
+It's proved that:
+- Depots have time zero. Any other reached cell's time is that of the cell before it on its route, plus the cost of the step, so times never decrease along a route.
 - Each route starts at the depot that's named, goes over land by steps up, down, left or right, and passes through no other depot's cell.
-- No route from any depot is quicker.
-- Of depots that are equally near, the one that's listed first serves the cell. But a depot can't win a tie by a route that enters another depot's cell, if that cell costs 0.
+- No route from any depot is quicker. Of depots that are equally near, the one that's listed first serves the cell. But a depot can't win a tie by a route that enters another depot's cell, if that cell costs 0.
 - A cell has a time exactly if some route from a depot reaches it, so water, cliffs and cut-off land have none.
+- The search ends without a crash or an overflow. Outside the search, indexes and sums are checked at run time.
 
-For all closures that are accepted:
+### Today's times respect every closure
+
+It's proved that:
 - Every closures file that's given is read, and today is planned from all the closures that were found in them.
-- The land in each `close` rectangle is closed. Water and cliffs are unchanged.
-- Open land takes the greater of its usual minutes and the slowest crawl over it, plus all the delays over it.
-- A crawl changes the cost of no cell outside its rectangle.
-- A depot is open unless `shut` names it or its cell is closed. Open depots keep their order for ties.
-- The rules for times above hold for today's terrain and the open depots.
-- No cell is reached sooner than usual, or reached only today.
-- Adding a line, or a file of them, never makes a cell sooner, or reaches one that wasn't reached.
-- None of today's routes enters a closed cell or starts at a shut depot.
+- The land in each `close` rectangle is closed. Open land takes the greater of its usual minutes and the slowest crawl over it, plus all the delays over it. Water and cliffs are unchanged, and a crawl changes the cost of no cell outside its rectangle.
+- A depot is open unless `shut` names it or its cell is closed. The rules for times above hold for today's terrain and the open depots, which keep their order for ties. No route enters a closed cell or starts at a shut depot.
+- No cell is reached sooner than usual, or reached only today. Nor does adding a line, or a file of them, ever make a cell sooner or reach a new one.
 
-For the bands and the table:
-- A cell's band is its time divided by the band width, capped at the last band. A cell with no time has no band, and is rightly classed as water, a cliff, closed land or cut-off land.
-- The table's rows have each address in order, with the name of the depot that serves it and its minutes, or else "unreachable".
+It's only tested that neither the closures' order nor how they're split among files changes the table or the picture, and that delays and crawls are refused only when the open land's total is over the limit.
+
+### The table gives those times
+
+It's proved that:
+- The table's code is given all the places and the right times, which with closures are both today's and the usual ones.
+- The rows have each address in order, with the name of the depot that serves it and its minutes, or else "unreachable".
 - With closures, a row has today's answer, and its usual columns match the table without closures.
-- The code for the table and the picture is given all the places and the right times: today's for a picture with closures, and both today's and the usual ones for the table that compares them. The picture's code is also given the band width and count that were asked for.
 
-The proofs start from the terrain, places and closures as they were read, and don't reach what's printed or saved. It's only tested that the table and the picture are made from those times by these rules, and that `-c` prints the table that compares them.
+It's only tested that those rows are lined up and printed, that `-c` prints the table that compares them, and that the Change column and the count are right.
 
-## What's only tested or checked
+### The picture shows those times
 
-- Reading the files and options is tested: that good ones are accepted, and that the costs, names and positions are the ones written. Every way to leave cells blank in a spreadsheet of 3 by 4 is tested to keep each cell in its place or be refused. It's only proved that an accepted terrain is a rectangle whose costs can't overflow, and that accepted places are on the map, with at least one depot and every depot on land.
-- It's tested that closures are refused for their delays and crawls only when the open land's total is over the limit, and that neither their order nor how they're split among files changes the table or the picture.
-- The Change column, the count, and lining up and printing the table are tested, by comparing the whole command with a slow model on generated maps.
-- Drawing is tested. The tests read the saved SVG back, work out where each shape lands on the page, and compare that with the model, at four sizes of cell. They check that:
-  - nothing is cut off, and the center of each cell has its band's color or an unreachable one;
-  - a thin line runs between two cells exactly if their shades differ;
-  - each place has its marker on its cell, no address hides any more of a depot on another cell than other depots do, and the dots lead from each address to its depot in the time that's given;
-  - shut depots are hollow and under the open ones, and each `close`, `slow` or `crawl` rectangle has its outline and its line in a tooltip, under the markers and labels;
-  - pointing at any of five points in a cell finds the top marker, or else the smallest rectangle, through any label or route;
-  - each label's near end is nearer its own marker than any other that counts;
-  - the legend has the right words for each color on the map, and no text runs into another or a marker, except that a depot's label may cover addresses.
-- On generated towns, it's tested that a depot is named wherever other depots and the page's edge leave room that's nearest to it, with a few pixels to spare, that it only covers addresses if there's no free room, and that addresses never cost a map's only depot its name. The same goes for shut depots, whose labels never take room from an open one's.
-- It's also tested that a label leaves room for capitals and wide characters, and that a name that runs from right to left doesn't move or reverse the minutes after it.
-- That reader is the tests' own and not a browser, and it takes text to be as wide as in bold Arial. In a wider font, labels may touch. Lines are smoothed, so near a band's edge a cell's corners may take its neighbor's color. Up to 100 bands on a map are tested to have a color each, darker than the last, however many were asked for. With more on the map, two may share one.
-- Saving is tested: the picture never overwrites an input, and a crash or a failing disk leaves the old picture or the whole new one.
-- Outside the search, indexes and sums are checked at run time.
+It's proved that:
+- The picture's code is given all the places, the band width and count that were asked for, and the right times, which with closures are today's.
+- A cell's band is its time divided by the band width, capped at the last band. A cell with no time has no band, and is rightly classed as water, a cliff, closed land or cut-off land.
+
+All of the drawing is only tested. The tests read the saved SVG back, work out where each shape lands on the page, and compare that with the model, at four sizes of cell.
+- **Bands.** Nothing is cut off, and the center of each cell has its band's color or an unreachable one. A thin line runs between two cells exactly if their shades differ, and the legend has the right words for each color on the map. Up to 100 bands on a map have a color each, darker than the last, however many were asked for.
+- **Markers and routes.** Each place has its marker on its cell, and shut depots are hollow and under the open ones. No address hides any more of a depot on another cell than other depots do. The dots lead from each address to its depot in the time that's given.
+- **Rectangles and tooltips.** Each rectangle has its outline, under the markers and labels, and its line in a tooltip. Pointing at any of five points in a cell finds the top marker, or else the smallest rectangle, through any label or route.
+- **Labels.** Each label's near end is nearer its own marker than any other that counts. No text runs into another or a marker, even in capitals or wide characters, except that a depot's label may cover addresses if it has no free room. A name that runs from right to left doesn't move or reverse the minutes after it.
+- **Depots in towns.** A depot, open or shut, is named wherever other depots and the page's edge leave room that's nearest to it, with a few pixels to spare. Addresses never cost a map's only depot its name, and a shut depot's label never takes room from an open one's.
+
+The reader is the tests' own and not a browser, and it takes text to be as wide as in bold Arial. In a wider font, labels may touch. Lines are smoothed, so near a band's edge a cell's corners may take its neighbor's color. With more than 100 bands on a map, two may share a color.
+
+### Your files are read as written, and kept safe
+
+It's proved that an accepted terrain is a rectangle whose costs can't overflow, and that accepted places are on the map, with at least one depot and every depot on land.
+
+The rest is only tested:
+- Good files and options are accepted, and the costs, names and positions are the ones that were written. Places and closures that are written alike are read alike.
+- Every way to leave cells blank in a spreadsheet of 3 by 4 either keeps each cell in its place or is refused.
+- The picture never overwrites an input, and a crash or a failing disk leaves the old picture or the whole new one.
